@@ -1,0 +1,19 @@
+# Notes
+
+## Open questions
+- **What is at the grid's edge?** The spec doesn't say. The pointer starts at the top left, heading
+  east, and comes back in at the opposite edge.
+- **Is a skipped cell used?** It lies on a path, and yet it never runs. The map gives it a mark of
+  its own, and doesn't count it as unused.
+- **What if the pointer reaches a symbol that the legend lacks?** That path ends there. The rest is
+  still translated, since a real run may never take that path, and the exit code is 1.
+
+## Rules that must always hold
+1. The listing does what my grid does: the same actions in the same order, whichever way each test
+   comes out.
+2. Both outcomes of every test are followed, and no cell on those paths is marked unused.
+3. A cell that no path touches is marked unused, and no step is listed that can't be reached.
+4. A cell that's crossed in two directions, or both inside and outside quotes, is two separate
+   steps, and no step is listed twice.
+5. A symbol inside quotes is only text. It never turns, tests or stops.
+6. Translation always finishes, even if my program would loop forever.
