@@ -1,0 +1,50 @@
+// The drawn program: a rectangle of symbols, one to a cell.
+
+// Rows and columns count from 0 here, and from 1 wherever they are shown.
+pub data Cell { row: Size, column: Size }
+
+pub Cell is Shown {
+  fn text(self) -> Text { "{@row + 1}:{@column + 1}" }
+}
+
+pub const blank: Char = ' '
+
+// Each row is kept as it was drawn, so it may be shorter than the width.
+pub type Grid { pub readonly rows: List<List<Char>>, pub readonly width: Size }
+  where rows.size > 0, width > 0
+
+pub type Problem = empty | unprintable(Cell)
+
+pub fn Problem.message(self) -> Text {
+  match self {
+    :empty => "the grid has no cells"
+    :unprintable(cell) => "{cell}: a tab or a control character can't be in a grid"
+  }
+}
+
+pub fn parse(text: Str) -> Grid {
+  rows = text.lines().map(line => line.char_list())
+  var width: Size = 0
+  for row, symbols in rows {
+    // An editor would show the cells after a tab in other columns than they are in.
+    if symbols.find_where(symbol => symbol.is_unsafe_to_print()) is some(column) {
+      fail Problem.unprintable(Cell { row, column })
+    }
+
+    width = max(width, symbols.size)
+  }
+
+  if width == 0 { fail Problem.empty }
+  Grid { rows, width }
+}
+
+pub fn Grid.height(self) -> Size { @rows.size }
+
+pub fn Grid.has(self, cell: Cell) -> Bool { cell.row < @height() and cell.column < @width }
+
+// The cells past the end of a short row are blank.
+pub fn Grid.symbol_at(self, cell: Cell) -> Char {
+  require @has(cell)
+
+  @rows[cell.row].get(cell.column) else blank
+}
