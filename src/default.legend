@@ -1,0 +1,47 @@
+// Each line has a symbol and its meaning. A blank always does nothing.
+//
+//   go MOVE                   MOVE is north, east, south, west, left, right, back, ahead or skip
+//   mirror SHAPE              SHAPE is / \ | or -
+//   skip                      jumps over the next cell
+//   test MOVE MOVE CONDITION  makes the first move if the condition holds, and else the second
+//   quote WORDS               begins text that ends at the same symbol, listed after WORDS
+//   do WORDS                  any other action, listed as WORDS
+//   stop                      ends the program
+
+>  go east
+<  go west
+^  go north
+v  go south
+/  mirror /
+\  mirror \
+#  skip
+_  test east west pop = 0
+|  test south north pop = 0
+?  test skip ahead pop = 0
+"  quote push
+@  stop
+
+0  do push 0
+1  do push 1
+2  do push 2
+3  do push 3
+4  do push 4
+5  do push 5
+6  do push 6
+7  do push 7
+8  do push 8
+9  do push 9
++  do add
+-  do subtract
+*  do multiply
+%  do remainder
+=  do equal
+`  do greater
+!  do invert
+:  do duplicate
+s  do swap
+$  do discard
+.  do print number
+,  do print character
+&  do read number
+~  do read character

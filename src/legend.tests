@@ -1,0 +1,55 @@
+fn meaning(definition: Str) -> Meaning { parse("é {definition}").meaning_of('é') }
+
+test "each kind of meaning" {
+  expect meaning("go north") == :go(:face(:north))
+  expect meaning("go left") == :go(:left)
+  expect meaning("go right") == :go(:right)
+  expect meaning("go back") == :go(:back)
+  expect meaning("mirror /") == :go(:bounce(:rising))
+  expect meaning("mirror \\") == :go(:bounce(:falling))
+  expect meaning("mirror |") == :go(:bounce(:upright))
+  expect meaning("mirror -") == :go(:bounce(:flat))
+  expect meaning("skip") == :go(:skip)
+  expect meaning("test skip ahead x > 0") == :choice(:skip, :ahead, "x > 0")
+  expect meaning("quote say") == :quote("say")
+  expect meaning("\tdo  ring the\tbell ") == :action("ring the bell")
+  expect meaning("stop") == :stop
+}
+
+test "a blank does nothing, and other symbols have to be defined" {
+  expect parse("").meaning_of(' ') == :go(:ahead)
+  expect parse("// a stop\r\n\r\n/ stop\r\n").meaning_of('a') == :undefined
+  expect parse("// a stop\r\n\r\n/ stop\r\n").meaning_of('/') == :stop
+}
+
+test "a mistake is reported with its line" {
+  cases: List<(Str, Mistake)> = [
+    ("a do \u{1b}[2J", :unprintable),
+    ("ab stop", :long_symbol),
+    ("@ skip", :repeated),
+    ("a", :unknown_kind),
+    ("a jump", :unknown_kind),
+    ("a go", :unknown_move),
+    ("a go up", :unknown_move),
+    ("a test east", :unknown_move),
+    ("a test east zero", :unknown_move),
+    ("a mirror", :unknown_mirror),
+    ("a mirror x", :unknown_mirror),
+    ("a test east west", :missing_words),
+    ("a quote", :missing_words),
+    ("a do", :missing_words),
+    ("a go east west", :extra_words),
+    ("a skip 2", :extra_words),
+    ("a stop now", :extra_words),
+  ]
+
+  for (line, mistake) in cases {
+    expect parse("@ stop\n\n{line}\n") fails BadLine { number: 3, mistake }
+  }
+}
+
+expect parse(default_text).meaning_of('_') == :choice(:face(:east), :face(:west), "pop = 0")
+
+test "any text is either read or refused" (text: Text) {
+  _ = parse(text) catch _ { return }
+}
