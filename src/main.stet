@@ -1,15 +1,21 @@
-// untangle [GRID]
+// untangle [GRID] [--legend FILE] [--show-legend]
 import cli
 import io
 import system
 import ./grid
+import ./legend
+import ./pointer { Program }
+import ./tracing
+import ./usage
 
 // Translates a program that's drawn on a grid into a structured listing.
 data Options {
   grid: cli.FileOrDash?,  // the drawn program (standard input if it's left out)
+  legend: cli.File?,      // what each symbol means, in place of the built-in legend
+  show_legend: Bool,      // print the built-in legend, to start your own from
 }
 
-Options is cli.Cli { grid as "GRID" }
+Options is cli.Cli { grid as "GRID", legend as "-l --legend FILE" }
 
 // Input that can't be translated, with the message for the user.
 type BadInput { message: Text }
@@ -30,13 +36,26 @@ fn read_grid(file: cli.FileOrDash?) -> grid.Grid {
   grid.parse(text) catch problem { fail BadInput { message: "{name}: {problem.message()}" } }
 }
 
+fn read_legend(file: cli.File?) -> legend.Legend {
+  name = file?.text() else "the built-in legend"
+  text: Text = if file is some(named) { read_text(named.path(), name) } else { legend.default_text }
+  legend.parse(text) catch line {
+    fail BadInput { message: "{name}: line {line.number}: {line.mistake.message}" }
+  }
+}
+
 fn report(exit_code: u8, message: Str) -> u8 {
   io.report(exit_code, "untangle: {system.unquoted_line(message)}")
 }
 
 fn run(options: Options) -> u8 {
-  drawn = read_grid(options.grid)
-  io.write_stdout("{drawn.height()} by {drawn.width}\n")
+  if options.show_legend {
+    io.write_stdout(legend.default_text)
+    return 0
+  }
+
+  program = Program { legend: read_legend(options.legend), grid: read_grid(options.grid) }
+  io.write_stdout(usage.draw_map(tracing.follow(program)))
   0
 }
 

@@ -11,7 +11,7 @@ test "the grid comes from a file or from standard input" with scenarios {
   with_tool(() => {
     write_file("a.grid", "\u{feff}1.@\n")
     from_file = run_command("a.grid")
-    expect from_file == CommandResult { stdout: "1 by 3\n" }
+    expect from_file.exit_code == 0 and from_file.stdout.ends_with("1 ...   1.@\n")
     expect run_command("", input: "1.@") == from_file
     expect run_command("-", input: "1.@\r\n") == from_file
   })
@@ -26,5 +26,24 @@ test "a grid that can't be read is refused" with scenarios {
     expect run_command("tab.grid")
       == refusal("tab.grid: 2:2: a tab or a control character can't be in a grid")
     expect run_command("", input: "\n") == refusal("standard input: the grid has no cells")
+  })
+}
+
+test "a legend of your own replaces the built-in one" with scenarios {
+  with_tool(() => {
+    write_file("mine.legend", "1 stop\n")
+    expect run_command("--legend mine.legend", input: "1.@").stdout.ends_with("1 .XX   1.@\n")
+
+    write_file("same.legend", run_command("--show-legend").stdout)
+    expect run_command("-l same.legend", input: "?1@2") == run_command("", input: "?1@2")
+  })
+}
+
+test "a legend that can't be read is refused" with scenarios {
+  with_tool(() => {
+    write_file("twice.legend", "@ stop\n@ skip\n")
+    expect run_command("-l missing", input: "@") == refusal("missing: no such file or folder")
+    expect run_command("-l twice.legend", input: "@")
+      == refusal("twice.legend: line 2: this symbol is already defined")
   })
 }
