@@ -1,4 +1,5 @@
 // Helpers that several modules' tests share.
+import random
 import ./flow { Node }
 import ./grid
 import ./legend
@@ -12,7 +13,28 @@ pub fn program_of(drawing: Str) -> Program {
 // A flow graph with these successors for each node, whose nodes are named a, b, c and so on after
 // the start.
 pub fn flow_of(successors: [List<Size>]) -> List<Node> {
-  List.filled_by(successors.size, node => {
-    Node { text: "{Char(u8(96 + node))}", next: successors[node] }
-  })
+  List.filled_by(successors.size, node => { Node { text: name_of(node), next: successors[node] } })
+}
+
+fn name_of(node: Size) -> Text {
+  if node <= 26 { "{Char(u8(96 + node))}" } else { "n{node}" }
+}
+
+// A flow graph of up to 40 nodes, with any shape that a grid could give it.
+pub fn random_flow(seed: u32) -> List<Node> {
+  var rng = random.new(seed), successors: List<List<Size>> = [[1]], count = 2
+  limit = rng.between(2, 40)
+  fresh_chance = 0.4 + 0.5 * rng.float()
+  while successors.size < count {
+    var next = List<Size>()
+    for _ in 0..[0, 1, 1, 1, 2, 2, 2, 2, 2, 2][rng.below(10)] {
+      is_fresh = count < limit and rng.chance(fresh_chance)
+      next.push(if is_fresh { count } else { 1 + rng.below(count - 1) })
+      if is_fresh { count += 1 }
+    }
+
+    successors.push(next)
+  }
+
+  flow_of(successors)
 }
