@@ -96,7 +96,8 @@ fn Nest.add_entries(edit self, members: [Size], inner: graph.Graph, loop_at: [Si
   }
 }
 
-// The loop that `node` is an entry of, if any.
-pub fn Nest.entered_at(self, node: Size) -> Size? {
-  if @is_entry[node] { @innermost[node] } else { none }
+// How many loops `node` is in.
+pub fn Nest.depth_of(self, node: Size) -> Size {
+  index = @innermost[node] else return 0
+  @loops[index].depth
 }

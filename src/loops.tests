@@ -11,7 +11,7 @@ test "loops side by side" {
     Loop { parent: none, depth: 1, entries: [2] },
   ]
   expect nest.innermost == [none, 0, 1, 1, none]
-  expect nest.entered_at(2) == 1 and nest.entered_at(3) is none and nest.entered_at(4) is none
+  expect nest.is_entry == [false, true, true, false, false]
 }
 
 test "a loop inside another" {
@@ -19,6 +19,7 @@ test "a loop inside another" {
   expect nest.loops
     == [Loop { parent: none, depth: 1, entries: [1] }, Loop { parent: 0, depth: 2, entries: [2] }]
   expect nest.innermost == [none, 0, 1, 1, 0]
+  expect nest.depth_of(0) == 0 and nest.depth_of(3) == 2 and nest.depth_of(4) == 1
 }
 
 test "a loop with two entries" {
