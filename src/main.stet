@@ -5,8 +5,7 @@ import system
 import ./grid
 import ./legend
 import ./pointer { Program }
-import ./tracing
-import ./usage
+import ./translation { translate }
 
 // Translates a program that's drawn on a grid into a structured listing.
 data Options {
@@ -20,6 +19,7 @@ Options is cli.Cli { grid as "GRID", legend as "-l --legend FILE" }
 // Input that can't be translated, with the message for the user.
 type BadInput { message: Text }
 
+const exit_undefined_symbol: u8 = 1
 const exit_bad_input: u8 = 2
 const exit_lost_output: u8 = 3
 
@@ -44,8 +44,11 @@ fn read_legend(file: cli.File?) -> legend.Legend {
   }
 }
 
+fn complain(message: Str) { Log.line("untangle: {system.unquoted_line(message)}") }
+
 fn report(exit_code: u8, message: Str) -> u8 {
-  io.report(exit_code, "untangle: {system.unquoted_line(message)}")
+  complain(message)
+  exit_code
 }
 
 fn run(options: Options) -> u8 {
@@ -55,8 +58,10 @@ fn run(options: Options) -> u8 {
   }
 
   program = Program { legend: read_legend(options.legend), grid: read_grid(options.grid) }
-  io.write_stdout(usage.draw_map(tracing.follow(program)))
-  0
+  translated = translate(program)
+  io.write_stdout(translated.text)
+  for warning in translated.warnings { complain(warning) }
+  if translated.warnings.is_empty() { 0 } else { exit_undefined_symbol }
 }
 
 fn main() -> u8 {

@@ -1,5 +1,5 @@
 // These tests run the real main on a simulated machine.
-import server/scenarios { CommandResult, run_command, write_file }
+import server/scenarios { CommandResult, run_command, start_command, write_file }
 
 fn with_tool(scene: fn()) { scenarios.run(main, autostart: false, scene) }
 
@@ -45,5 +45,41 @@ test "a legend that can't be read is refused" with scenarios {
     expect run_command("-l missing", input: "@") == refusal("missing: no such file or folder")
     expect run_command("-l twice.legend", input: "@")
       == refusal("twice.legend: line 2: this symbol is already defined")
+  })
+}
+
+test "the listing comes first, and then the map" with scenarios {
+  with_tool(() => {
+    expected = """
+      1:1 →  push "Hi"
+      1:7 →  print character
+      1:8 →  stop
+
+      Map: 1 unused symbol  (X unused, . used, ~ only skipped)
+        123456789
+      1 .....~..X   "Hi"#1,@2
+
+      """
+    expect run_command("", input: `"Hi"#1,@2`) == CommandResult { stdout: expected }
+  })
+}
+
+test "an undefined symbol that's reached is reported once, and the rest is translated"
+    with scenarios {
+  with_tool(() => {
+    result = run_command("", input: "_1é2\nnever reached")
+    expect result.exit_code == 1
+    expect result.stderr == "untangle: 1:3: the legend doesn't define é\n"
+    expect result.stdout.count("fail: undefined symbol é\n") == 2
+    expect result.stdout.contains("Map: 12 unused symbols")
+  })
+}
+
+test "a reader that goes away is reported as lost output" with scenarios {
+  with_tool(() => {
+    write_file("a.grid", "1.@")
+    process = start_command("a.grid")
+    process.close_output()
+    expect process.wait_for_exit(1m) == 3
   })
 }
