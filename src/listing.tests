@@ -1,3 +1,4 @@
+import ./reader
 import ./samples { flow_of, program_of }
 import ./tracing
 
@@ -41,4 +42,44 @@ test "a loop with two entries picks one by a variable" {
   expect listed([[1], [2, 3], [3], [2]])
     == `if a { entry := 1 } else { entry := 2 } `
       + `loop { if entry = 1 { b entry := 2 } else { c entry := 1 } }`
+}
+
+// Follows the graph and its listing side by side, along every edge.
+fn check_listing(nodes: [Node]) {
+  listing = reader.read(write(nodes))
+  expect listing.all_steps().sorted() == nodes[1..].map(node => node.text).sorted()
+
+  var pending: List<(Size, Int)> = [(nodes[0].next[0], listing.first())], seen = Set<Size>()
+  while pending.pop() is some((node, row)) {
+    expect listing.step_at(row) == nodes[node].text
+    expect listing.is_test(row) == (nodes[node].next.size == 2)
+    if not seen.add(node) { continue }
+    for outcome, next in nodes[node].next { pending.push((next, listing.next(row, outcome == 0))) }
+  }
+}
+
+test "a listing does what a random graph does" (seed: u32) {
+  for more in 0..10 { check_listing(samples.random_flow(seed *% 10 +% u32(more))) }
+}
+
+// Checks each way to finish a graph whose nodes are numbered as they are first met, and returns how
+// many there are. `met` counts the nodes so far, and `next` has the edges of the one in progress.
+fn check_all(done: [List<Size>], next: [Size], met: Size, limit: Size) -> Int {
+  if done.size == met {
+    check_listing(flow_of(done))
+    return 1
+  }
+
+  var count = check_all(done + [copy next], [], met, limit)
+  if next.size == 2 { return count }
+  for target in 1..=min(met, limit) {
+    count += check_all(done, next + [target], max(met, target + 1), limit)
+  }
+
+  count
+}
+
+test "a listing does what its graph does, for every graph of up to four steps" {
+  set_time_limit(120s)
+  expect check_all([[1]], [], met: 2, limit: 4) > 10_000
 }

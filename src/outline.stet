@@ -133,7 +133,7 @@ fn exits_to_move(exits: [Size], is_join: [Bool], weights: [Int]) -> List<Size> {
 fn Outline.link_sequels(edit self, nodes: [Node]) {
   for rank in 0..@order.size {
     node = @order[rank]
-    var place = @places[node]
+    var place = copy @places[node]
     place.falls_to = @chain(place.after_loop, place.falls_to, place.within)
     if place.is_top {
       place.breaks_to = place.falls_to

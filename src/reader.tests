@@ -1,0 +1,115 @@
+// Runs a printed listing as a person would read it, to see where control goes. It shares no code
+// with the program.
+
+// `end` is the row that closes an opening row, and `parent` the opening row that a row is inside.
+data Row { margin: Text, code: Text, end: Int = -1, parent: Int = -1 }
+
+pub type Reader { rows: List<Row> }
+
+pub fn read(listing: Str) -> Reader {
+  var rows = List<Row>(), open = List<Int>()
+  for line in listing.lines() {
+    words = line.words().list()
+    margin_size = if words.size > 1 and "↑→↓←".contains(words[1]) { 2 } else { 0 }
+    margin = words[..margin_size].join(" ")
+    code = line.trim().trim_prefix(margin).trim()
+    for piece in pieces_of(code) {
+      parent = open.last() else -1
+      if piece.starts_with("}") { rows[open.pop() else panic("a stray brace")].end = rows.size }
+      if piece.ends_with("\{") { open.push(rows.size) }
+      rows.push(Row { margin, code: piece, parent })
+    }
+  }
+
+  if not open.is_empty() { panic("a brace isn't closed") }
+  Reader { rows }
+}
+
+// Splits a line so that each piece has one brace at most.
+fn pieces_of(code: Str) -> List<Text> {
+  if code.strip_prefix("} else ") is some(rest) { return ["} else", rest] }
+  [code]
+}
+
+// A row's condition, and whether it's negated.
+fn Row.condition(self) -> (Text, Bool)? {
+  text = (try @code.strip_prefix("if ")).trim_suffix(" \{")
+  negated = text.strip_prefix("not ") else return (text, false)
+  (negated.trim_prefix("(").trim_suffix(")"), true)
+}
+
+fn Row.is_loop(self) -> Bool { @code.ends_with("loop \{") }
+
+fn Row.is_step(self) -> Bool {
+  if @condition() is some((text, _)) { return not text.starts_with("entry = ") }
+  is_structure = ["}", "break", "continue", "entry := "].any(word => @code.starts_with(word))
+  not is_structure and not @code.ends_with("\{")
+}
+
+// The coordinates and the words of the step on this row.
+pub fn Reader.step_at(self, at: Int) -> Text {
+  row = @rows[at]
+  words: Text = if row.condition() is some((text, _)) { text } else { row.code }
+  "{row.margin} {words}".trim()
+}
+
+pub fn Reader.all_steps(self) -> List<Text> {
+  var steps = List<Text>()
+  for at, row in @rows {
+    if row.is_step() { steps.push(@step_at(at)) }
+  }
+
+  steps
+}
+
+pub fn Reader.is_test(self, at: Int) -> Bool { @rows[at].condition() is not none }
+
+// The row of the first step that runs.
+pub fn Reader.first(self) -> Int { @run_from(0) }
+
+// The row of the step that runs after this one. `holds` only matters for a test.
+pub fn Reader.next(self, at: Int, holds: Bool) -> Int { @run_from(@after(at, holds)) }
+
+fn Reader.after(self, at: Int, holds: Bool) -> Int {
+  (_, is_negated) = @rows[at].condition() else return at + 1
+  if holds != is_negated { at + 1 } else { @rows[at].end + 1 }
+}
+
+// `entry` is forgotten at each step, so a listing has to set it just before it uses it.
+fn Reader.run_from(self, from: Int) -> Int {
+  var at = from, entry: Text? = none
+  for _ in 0..=2 * @rows.size {
+    row = @rows.get(at) else panic("control ran off the end of the listing")
+    if row.is_step() { return at }
+    if row.code.strip_prefix("entry := ") is some(number) { entry = number }
+
+    at = if row.condition() is some((text, _)) {
+      @after(at, text == "entry = {entry else panic("entry isn't set")}")
+    } else if row.code == "} else" {
+      @rows[at + 1].end
+    } else if row.code == "}" and @rows[row.parent].is_loop() {
+      row.parent
+    } else if row.code.starts_with("break") {
+      @rows[@jump_target(at)].end + 1
+    } else if row.code.starts_with("continue") {
+      if not @rows[@jump_target(at)].is_loop() { panic("only a loop can be continued") }
+      @jump_target(at)
+    } else {
+      at + 1
+    }
+  }
+
+  panic("the listing spins without a step")
+}
+
+// The loop or the block around this row that its break or continue is for.
+fn Reader.jump_target(self, at: Int) -> Int {
+  (_, label) = @rows[at].code.cut(' ')
+  var around = @rows[at].parent
+  loop {
+    row = @rows.get(around) else panic("a jump isn't inside its target")
+    is_target = if label is some(name) { row.code.starts_with("{name}: ") } else { row.is_loop() }
+    if is_target { return around }
+    around = row.parent
+  }
+}
