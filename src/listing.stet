@@ -1,7 +1,7 @@
 // Writes the structured lines as text, with each step's coordinates in the margin.
 import ./entries
 import ./flow { Node }
-import ./structure { Condition, Label, Line }
+import ./structure { Condition, Jump, Label, Line }
 
 // Deeper lines are indented no further, or a tangled grid's listing would be mostly spaces.
 const deepest_indent = 40
@@ -15,21 +15,27 @@ pub fn write(take drawn: List<Node>) -> Text {
 
   var text = "", depth = 0
   for index, line in lines {
-    if line is :close | :open_else { depth -= 1 }
+    if closes(line) { depth -= 1 }
     text.add(" ".repeat(margin_width - margins[index].char_count()))
     text.add("{margins[index]}  {"  ".repeat(min(depth, deepest_indent))}")
     text.add("{code_of(line, nodes, names)}\n")
-    if line is :open_if(_) | :open_else | :open_loop(_) | :open_block(_) { depth += 1 }
+    if opens(line) { depth += 1 }
   }
 
   text
 }
 
+fn opens(line: Line) -> Bool {
+  line is not :statement(_) | :jump(_) | :jump_if(_, _) | :close
+}
+
+fn closes(line: Line) -> Bool { line is :open_else_if(_) | :open_else | :close }
+
 fn margin_of(line: Line, nodes: [Node]) -> Text {
   node = match line {
     :statement(node) => node
-    :open_if(condition) => condition.node
-    else => return ""
+    :jump_if(test, _) | :open_if(test) | :open_else_if(test) | :open_while(_, test) => test.node
+    :jump(_) | :open_else | :open_loop(_) | :open_block(_) | :close => return ""
   }
 
   step = nodes[node].step else return ""
@@ -40,7 +46,7 @@ fn margin_of(line: Line, nodes: [Node]) -> Text {
 fn name_labels(lines: [Line]) -> Map<Label, Text> {
   var names = Map<Label, Text>(), loop_count = 0, block_count = 0
   for line in lines {
-    if line is :open_loop(some(label)) {
+    if line is :open_loop(some(label)) | :open_while(some(label), _) {
       loop_count += 1
       names[label] = "loop{loop_count}"
     } else if line is :open_block(label) {
@@ -55,17 +61,29 @@ fn name_labels(lines: [Line]) -> Map<Label, Text> {
 fn code_of(line: Line, nodes: [Node], names: Map<Label, Text>) -> Text {
   match line {
     :statement(node) => nodes[node].text
-    :open_if(condition) => "if {condition_text(condition, nodes)} \{"
+    :jump(jump) => jump_text(jump, names)
+    :jump_if(test, jump) => "if {condition_text(test, nodes)} \{ {jump_text(jump, names)} }"
+    :open_if(test) => "if {condition_text(test, nodes)} \{"
+    :open_else_if(test) => "} else if {condition_text(test, nodes)} \{"
     :open_else => "} else \{"
-    :open_loop(none) => "loop \{"
-    :open_loop(some(label)) => "{name_of(label, names)}: loop \{"
-    :open_block(label) => "{name_of(label, names)}: \{"
+    :open_loop(label) => "{label_prefix(label, names)}loop \{"
+    :open_while(label, test) => "{label_prefix(label, names)}while {condition_text(test, nodes)} \{"
+    :open_block(label) => "{label_prefix(label, names)}\{"
     :close => "}"
+  }
+}
+
+fn jump_text(jump: Jump, names: Map<Label, Text>) -> Text {
+  match jump {
     :break_from(none) => "break"
     :break_from(some(label)) => "break {name_of(label, names)}"
     :continue_at(none) => "continue"
     :continue_at(some(label)) => "continue {name_of(label, names)}"
   }
+}
+
+fn label_prefix(label: Label?, names: Map<Label, Text>) -> Text {
+  if label is some(named) { "{name_of(named, names)}: " } else { "" }
 }
 
 fn name_of(label: Label, names: Map<Label, Text>) -> Str {

@@ -28,9 +28,27 @@ test "loops" {
   expect listed([[1], [2], [1, 3], []]) == `loop { a if not b { break } } c`
 }
 
+test "a loop that begins with its test is a while" {
+  expect listed([[1], [2, 3], [1], []]) == `while a { b } c`
+  expect listed([[1], [3, 2], [1], []]) == `while not a { b } c`
+  expect listed([[1], [1, 2], []]) == `while a { } b`
+}
+
+test "a branch that stops needs no else" {
+  expect listed([[1], [2, 3], [], [4], []]) == `if a { b } c d`
+  expect listed([[1], [3, 2], [], [4], []]) == `if not a { b } c d`
+}
+
+test "a chain of tests doesn't nest" {
+  expect listed([[1], [2, 3], [6], [4, 5], [6], [6], []])
+    == `if a { b } else if c { d } else { e } f`
+  expect listed([[1], [3, 2], [6], [4, 5], [6], [6], []])
+    == `if not a { b } else if c { d } else { e } f`
+}
+
 test "a jump out of two loops names the outer one" {
   expect listed([[1], [2], [3], [4, 5], [2, 1], []])
-    == `loop1: loop { a loop { b if c { if not d { break } } else { break loop1 } } } e`
+    == `loop1: loop { a loop { b if not c { break loop1 } if not d { break } } } e`
 }
 
 test "a jump past a join leaves a block" {

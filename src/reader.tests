@@ -28,17 +28,21 @@ pub fn read(listing: Str) -> Reader {
 // Splits a line so that each piece has one brace at most.
 fn pieces_of(code: Str) -> List<Text> {
   if code.strip_prefix("} else ") is some(rest) { return ["} else", rest] }
+  if code.ends_with(" }") and code.cut_text(" \{ ") is (test, some(jump)) {
+    return ["{test} \{", jump.trim_suffix(" }"), "}"]
+  }
+
   [code]
 }
 
 // A row's condition, and whether it's negated.
 fn Row.condition(self) -> (Text, Bool)? {
-  text = (try @code.strip_prefix("if ")).trim_suffix(" \{")
+  text = (try (@code.strip_prefix("if ") else @code.cut_text("while ").1)).trim_suffix(" \{")
   negated = text.strip_prefix("not ") else return (text, false)
   (negated.trim_prefix("(").trim_suffix(")"), true)
 }
 
-fn Row.is_loop(self) -> Bool { @code.ends_with("loop \{") }
+fn Row.is_loop(self) -> Bool { @code.ends_with("loop \{") or @code.contains("while ") }
 
 fn Row.is_step(self) -> Bool {
   if @condition() is some((text, _)) { return not text.starts_with("entry = ") }

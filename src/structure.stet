@@ -8,16 +8,20 @@ pub type Label = of_loop(Size) | of_block(Size)
 
 pub data Condition { node: Size, is_negated: Bool }
 
-// A break or a continue with no label is for the innermost loop.
+// A jump with no label is for the innermost loop.
+pub type Jump = break_from(Label?) | continue_at(Label?)
+
 pub type Line =
   | statement(node: Size)
+  | jump(Jump)
+  | jump_if(Condition, Jump)
   | open_if(Condition)
+  | open_else_if(Condition)
   | open_else
   | open_loop(Label?)
+  | open_while(Label?, Condition)
   | open_block(Label)
   | close
-  | break_from(Label?)
-  | continue_at(Label?)
 
 // Each loop of `nodes` must have one entry.
 pub fn arrange(nodes: [Node]) -> List<Line> {
@@ -27,8 +31,9 @@ pub fn arrange(nodes: [Node]) -> List<Line> {
   builder.take_code(flow.start).lines.into_list()
 }
 
-// `falls_through` is whether control can run off the end of the lines.
-data Code { lines: Deque<Line> = Deque(), falls_through: Bool = true }
+// `falls_through` is whether control can run off the end of the lines. `is_choice` is whether they
+// are one `if` with its branches, and nothing more.
+data Code { lines: Deque<Line> = Deque(), falls_through: Bool = true, is_choice: Bool = false }
 
 fn single(line: Line, falls_through: Bool) -> Code {
   Code { lines: Deque.of([line]), falls_through }
@@ -38,12 +43,14 @@ fn single(line: Line, falls_through: Bool) -> Code {
 fn Code.then(take self, take rest: Code) -> Code {
   if rest.lines.is_empty() { return self }
   if @lines.size < rest.lines.size {
+    rest.is_choice = rest.is_choice and @lines.is_empty()
     for line in reverse (take @lines).into_list() { rest.lines.push_front(line) }
     return rest
   }
 
   for line in rest.lines { @lines.push_back(line) }
   @falls_through = rest.falls_through
+  @is_choice = false
   self
 }
 
@@ -51,6 +58,7 @@ fn Code.enclosed(take self, opening: Line, falls_through: Bool = true) -> Code {
   @lines.push_front(opening)
   @lines.push_back(:close)
   @falls_through = falls_through
+  @is_choice = opening is :open_if(_)
   self
 }
 
@@ -74,7 +82,7 @@ fn Builder.code_of(edit self, nodes: [Node], plan: Outline, node: Size) -> Code 
   var code = @followed_by(own, place.joins)
   if place.is_top {
     label: Label? = if @named.has(:of_loop(node)) { :of_loop(node) } else { none }
-    code = code.enclosed(:open_loop(label), falls_through: @broken.has(node))
+    code = repeated(code, label, is_broken: @broken.has(node))
   }
 
   @followed_by(code, place.after_loop)
@@ -95,10 +103,10 @@ fn Builder.followed_by(edit self, take code: Code, later: [Size]) -> Code {
 fn Builder.edge(edit self, plan: Outline, source: Size, target: Size) -> Code {
   if plan.is_inline(source, target) { return @take_code(target) }
   if plan.places[source].falls_to == target { return Code {} }
-  single(@jump(plan, source, target), falls_through: false)
+  single(:jump(@jump(plan, source, target)), falls_through: false)
 }
 
-fn Builder.jump(edit self, plan: Outline, source: Size, target: Size) -> Line {
+fn Builder.jump(edit self, plan: Outline, source: Size, target: Size) -> Jump {
   if plan.places[source].within is some(top) {
     if target == top { return :continue_at(none) }
     if plan.places[top].breaks_to == target {
@@ -118,14 +126,52 @@ fn Builder.name(edit self, label: Label) -> Label {
   label
 }
 
+// A loop that begins by testing whether to leave is a `while`.
+fn repeated(take body: Code, label: Label?, is_broken: Bool) -> Code {
+  var opening: Line = :open_loop(label)
+  if body.lines.first() is some(:jump_if(condition, :break_from(none))) {
+    opening = :open_while(label, Condition { ..condition, is_negated: not condition.is_negated })
+    body.lines.pop_front()
+  }
+
+  body.enclosed(opening, falls_through: is_broken)
+}
+
 fn choice(node: Size, take if_true: Code, take if_false: Code) -> Code {
-  is_negated = if_true.lines.is_empty() and not if_false.lines.is_empty()
-  if is_negated { swap(edit if_true, edit if_false) }
+  if reads_better_first(if_false, than: if_true) {
+    branches(Condition { node, is_negated: true }, if_false, if_true)
+  } else {
+    branches(Condition { node, is_negated: false }, if_true, if_false)
+  }
+}
 
-  opening: Line = :open_if(Condition { node, is_negated })
-  if if_false.lines.is_empty() { return if_true.enclosed(opening) }
+// The order that nests least: an empty branch is last, and so is one that can be an `else if`. One
+// that ends in a jump or a stop is first, since what follows it needs no `else`.
+fn reads_better_first(branch: Code, than: Code) -> Bool {
+  if branch.lines.is_empty() or than.lines.is_empty() { return not branch.lines.is_empty() }
+  match (branch.falls_through, than.falls_through) {
+    (false, false) => branch.lines.size < than.lines.size
+    (true, true) => than.is_choice and not branch.is_choice
+    (false, true) => true
+    (true, false) => false
+  }
+}
 
-  falls_through = if_true.falls_through or if_false.falls_through
-  if_true.lines.push_back(:open_else)
-  if_true.then(if_false).enclosed(opening, falls_through)
+fn branches(condition: Condition, take first: Code, take second: Code) -> Code {
+  if first.lines.size == 1 and first.lines[0] is :jump(jump) {
+    return single(:jump_if(condition, jump), falls_through: true).then(second)
+  }
+
+  if second.lines.is_empty() or not first.falls_through {
+    return first.enclosed(:open_if(condition)).then(second)
+  }
+
+  if second.is_choice and second.lines[0] is :open_if(next_condition) {
+    second.lines.set(0, :open_else_if(next_condition))
+    second.lines.pop_back()
+  } else {
+    second.lines.push_front(:open_else)
+  }
+
+  first.then(second).enclosed(:open_if(condition))
 }
