@@ -23,9 +23,43 @@ pub fn Program.meaning_at(self, step: Step) -> Meaning {
   @legend.meaning_of(@grid.symbol_at(step.cell))
 }
 
+// The language's rule for when one step can follow another.
+pub spec fn Program.leads_to(self, from: Step, to: Step) -> Bool {
+  if not @grid.has(from.cell) { return false }
+  symbol = @grid.symbol_at(from.cell)
+  if from.quote is some(closing) {
+    return is_move(@grid, from, :ahead, to)
+      and if symbol == closing { to.quote is none } else { to.quote == closing }
+  }
+
+  match @legend.meaning_of(symbol) {
+    :go(move) => to.quote is none and is_move(@grid, from, move, to)
+    :action(_) => to.quote is none and is_move(@grid, from, :ahead, to)
+    :choice(if_true, if_false, _) =>
+      to.quote is none and (is_move(@grid, from, if_true, to) or is_move(@grid, from, if_false, to))
+    :quote(_) => to.quote == symbol and is_move(@grid, from, :ahead, to)
+    :stop | :undefined => false
+  }
+}
+
+spec fn is_move(drawn: Grid, from: Step, move: Move, to: Step) -> Bool {
+  ahead = neighbor(drawn, from.cell, to.heading)
+  to.heading == move.heading_after(from.heading)
+    and to.cell == if move is :skip { neighbor(drawn, ahead, to.heading) } else { ahead }
+}
+
 // For a test, the step that follows when its condition holds comes first.
 pub fn Program.next_steps(self, step: Step) -> List<Step> {
   require @grid.has(step.cell)
+  claim every next in result { @grid.has(next.cell) and @leads_to(step, next) }
+  claim every next: Step {
+    if @leads_to(step, next) { result.has(next) }
+  }
+
+  // A test never loses an outcome, and quoted text never turns, tests or stops.
+  claim (result.size == 2)
+    == (step.quote is none and @legend.meaning_of(@grid.symbol_at(step.cell)) is :choice(_, _, _))
+  claim if step.quote is not none { result.size == 1 and result[0].heading == step.heading }
 
   symbol = @grid.symbol_at(step.cell)
   meaning = @meaning_at(step)
@@ -48,9 +82,16 @@ pub fn Program.next_steps(self, step: Step) -> List<Step> {
 // The cell that the pointer jumps over, if it can skip at this step.
 pub fn Program.skipped_cell(self, step: Step) -> Cell? {
   require @grid.has(step.cell)
+  claim (result is not none)
+    == (step.quote is none and can_skip(@legend.meaning_of(@grid.symbol_at(step.cell))))
+  claim if result is some(cell) { cell == neighbor(@grid, step.cell, step.heading) }
 
   if not moves_of(@meaning_at(step)).has(:skip) { return none }
   neighbor(@grid, step.cell, step.heading)
+}
+
+spec fn can_skip(meaning: Meaning) -> Bool {
+  meaning is :go(:skip) | :choice(:skip, _, _) | :choice(_, :skip, _)
 }
 
 fn moves_of(meaning: Meaning) -> List<Move> {

@@ -1,19 +1,64 @@
 // Finds every step that the pointer can reach, whichever way the tests come out.
 import ./pointer { Program, Step, first_step }
 
-// `steps` begins with the first step. `positions` says where each step is in that list.
+// `positions` says where each step is in `steps`.
 pub type Trace {
   pub readonly program: Program,
   pub readonly steps: List<Step>,
   positions: Map<Step, Size>,
 }
+  claim @steps.size > 0 and @steps[0] == first_step()
+  claim every step in @steps { @program.grid.has(step.cell) }
+  claim is_indexed(@steps, @positions)
+  claim is_followed(@program, @steps, @steps.size)
+  claim is_reached_in_order(@program, @steps)
+
+// Each step has one position, so none is there twice.
+spec fn is_indexed(steps: [Step], positions: Map<Step, Size>) -> Bool {
+  (every position, step in steps { positions.get(step) == position })
+    and every step, position in positions { position < steps.size and steps[position] == step }
+}
+
+// Whatever can follow one of the first `count` steps is there too.
+spec fn is_followed(program: Program, steps: [Step], count: Int) -> Bool {
+  every position, step in steps {
+    every next: Step {
+      if position < count and program.leads_to(step, next) { steps.has(next) }
+    }
+  }
+}
+
+// Each step but the first can follow an earlier one.
+spec fn is_reached_in_order(program: Program, steps: [Step]) -> Bool {
+  every later in 1..steps.size {
+    any earlier in 0..later { program.leads_to(steps[earlier], steps[later]) }
+  }
+}
 
 pub fn follow(take program: Program) -> Trace {
+  claim identical(result.program, old program)
+
   var steps: List<Step> = [first_step()], positions = Map<Step, Size>(), done = 0
   positions[first_step()] = 0
   while done < steps.size {
-    for next in program.next_steps(steps[done]) {
+    invariant 0 <= done <= steps.size and steps.size > 0 and steps[0] == first_step()
+    invariant every step in steps { program.grid.has(step.cell) }
+    invariant is_indexed(steps, positions)
+    invariant is_followed(program, steps, done)
+    invariant is_reached_in_order(program, steps)
+
+    next_steps = program.next_steps(steps[done])
+    spec before = steps
+    for count, next in next_steps {
+      invariant before.is_prefix_of(steps)
+      invariant every step in steps { program.grid.has(step.cell) }
+      invariant is_indexed(steps, positions)
+      invariant is_followed(program, steps, done)
+      invariant is_reached_in_order(program, steps)
+      invariant every added in next_steps[..count] { steps.has(added) }
+
       if positions.has(next) { continue }
+      prove program.leads_to(steps[done], next)
       positions[next] = steps.size
       steps.push(next)
     }
@@ -22,6 +67,24 @@ pub fn follow(take program: Program) -> Trace {
   }
 
   Trace { program, steps, positions }
+}
+
+// A way that the pointer can travel from the beginning, with either outcome at each test.
+pub spec fn is_path(program: Program, path: [Step]) -> Bool {
+  path.size > 0
+    and path[0] == first_step()
+    and every i in 1..path.size { program.leads_to(path[i - 1], path[i]) }
+}
+
+pub proof fn has_every_path(traced: Trace, path: [Step]) {
+  require is_path(traced.program, path)
+  claim every step in path { traced.steps.has(step) }
+
+  if path.size > 1 {
+    has_every_path(traced, path[..path.size - 1])
+    prove traced.steps.has(path[path.size - 2])
+    prove traced.program.leads_to(path[path.size - 2], path[path.size - 1])
+  }
 }
 
 // The positions of the steps that can follow the one at this position.

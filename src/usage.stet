@@ -1,5 +1,6 @@
 // Which cells a trace uses, and the map that shows them.
 import ./grid { Cell, Grid, blank }
+import ./pointer { Step }
 import ./tracing { Trace }
 
 pub type Use = visited | skipped | unused
@@ -10,8 +11,27 @@ pub type Usage { visited: Set<Cell>, skipped: Set<Cell> }
 const widest_grid_shown = 36
 
 pub fn survey(traced: Trace) -> Usage {
+  claim every cell: Cell {
+    (result.use_of(cell) == :visited) == any step in traced.steps { step.cell == cell }
+  }
+
+  claim every cell: Cell {
+    (result.use_of(cell) == :unused) == not any step in traced.steps {
+      step.cell == cell or traced.program.skipped_cell(step) == cell
+    }
+  }
+
   var visited = Set<Cell>(), skipped = Set<Cell>()
-  for step in traced.steps {
+  for done, step in traced.steps {
+    invariant every cell: Cell {
+      visited.has(cell) == any earlier in traced.steps[..done] { earlier.cell == cell }
+    }
+
+    invariant every cell: Cell {
+      skipped.has(cell)
+        == any earlier in traced.steps[..done] { traced.program.skipped_cell(earlier) == cell }
+    }
+
     visited.add(step.cell)
     if traced.program.skipped_cell(step) is some(cell) { skipped.add(cell) }
   }
@@ -23,6 +43,17 @@ pub fn Usage.use_of(self, cell: Cell) -> Use {
   if @visited.has(cell) { :visited } else if @skipped.has(cell) { :skipped } else { :unused }
 }
 
+// However the tests come out, the pointer never lands on or jumps over a cell that's called unused.
+pub proof fn no_cell_on_a_path_is_unused(traced: Trace, path: [Step]) {
+  require tracing.is_path(traced.program, path)
+  claim every step in path { survey(traced).use_of(step.cell) == :visited }
+  claim every step in path {
+    if traced.program.skipped_cell(step) is some(cell) { survey(traced).use_of(cell) != :unused }
+  }
+
+  tracing.has_every_path(traced, path)
+}
+
 table mark(use: Use, is_blank: Bool) -> u8 {
   :visited | _     => '.'
   :skipped | _     => '~'
@@ -31,6 +62,11 @@ table mark(use: Use, is_blank: Bool) -> u8 {
 }
 
 fn row_marks(usage: Usage, drawn: Grid, row: Size) -> Text {
+  claim result.size == drawn.width
+  claim every column in 0..drawn.width {
+    (result[column] is 'X' | ' ') == (usage.use_of(Cell { row, column }) == :unused)
+  }
+
   var marks = ""
   for column in 0..drawn.width {
     cell = Cell { row, column }
