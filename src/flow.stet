@@ -70,6 +70,8 @@ type Walk { nodes: List<Node>, node_at: List<Size?>, is_passed: List<Bool> }
 fn Walk.link(edit self, traced: Trace, source: Size, from: Size) {
   var passed = List<Size>(), position = from
   while @node_at[position] is none and not @is_passed[position] {
+    decreases @is_passed.count(is_passed => not is_passed)
+
     @is_passed[position] = true
     passed.push(position)
     position = traced.successors(position)[0]

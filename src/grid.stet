@@ -23,6 +23,8 @@ pub fn Problem.message(self) -> Text {
 }
 
 pub fn parse(text: Str) -> Grid {
+  claim terminates
+
   rows = text.lines().map(line => line.char_list())
   var width: Size = 0
   for row, symbols in rows {

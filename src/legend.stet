@@ -33,6 +33,8 @@ pub fn Legend.meaning_of(self, symbol: Char) -> Meaning {
 }
 
 pub fn parse(text: Str) -> Legend {
+  claim terminates
+
   var meanings = Map<Char, Meaning>()
   for index, line in text.lines() {
     define(edit meanings, line.words().list()) catch mistake {

@@ -1,4 +1,5 @@
 // Finds every step that the pointer can reach, whichever way the tests come out.
+import ./grid { Grid }
 import ./pointer { Program, Step, first_step }
 
 // `positions` says where each step is in `steps`.
@@ -46,7 +47,9 @@ pub fn follow(take program: Program) -> Trace {
     invariant is_indexed(steps, positions)
     invariant is_followed(program, steps, done)
     invariant is_reached_in_order(program, steps)
+    decreases possible_steps(program.grid) - done
 
+    proof steps_are_finite(program.grid, steps, positions)
     next_steps = program.next_steps(steps[done])
     spec before = steps
     for count, next in next_steps {
@@ -67,6 +70,41 @@ pub fn follow(take program: Program) -> Trace {
   }
 
   Trace { program, steps, positions }
+}
+
+// A step may be outside quotes, or inside those of any character.
+const quote_modes = 1 + 0x110000
+
+spec fn possible_steps(drawn: Grid) -> Int { drawn.height() * drawn.width * 4 * quote_modes }
+
+spec fn number_of(drawn: Grid, step: Step) -> Int {
+  cell = step.cell.row * drawn.width + step.cell.column
+  mode = if step.quote is some(symbol) { 1 + Int(symbol) } else { 0 }
+  (cell * 4 + Int(step.heading)) * quote_modes + mode
+}
+
+proof fn numbers_differ(drawn: Grid, a: Step, b: Step) {
+  require drawn.has(a.cell), drawn.has(b.cell)
+  claim 0 <= number_of(drawn, a) < possible_steps(drawn)
+  claim a == b or number_of(drawn, a) != number_of(drawn, b)
+}
+
+// This is why tracing ends: each step has a different number, and the numbers run out.
+proof fn steps_are_finite(drawn: Grid, steps: [Step], positions: Map<Step, Size>) {
+  require is_indexed(steps, positions), every step in steps { drawn.has(step.cell) }
+  claim steps.size <= possible_steps(drawn)
+
+  prove every a in steps { 0 <= number_of(drawn, a) < possible_steps(drawn) } by {
+    numbers_differ(drawn, a, a)
+  }
+
+  prove every i in 0..steps.size {
+    every j in 0..i { number_of(drawn, steps[i]) != number_of(drawn, steps[j]) }
+  } by {
+    numbers_differ(drawn, steps[i], steps[j])
+  }
+
+  pigeonhole_in_range(steps, step => number_of(drawn, step), 0, possible_steps(drawn))
 }
 
 // A way that the pointer can travel from the beginning, with either outcome at each test.

@@ -9,6 +9,9 @@ import ./usage
 pub data Translation { text: Text, warnings: List<Text> }
 
 pub fn translate(take program: Program) -> Translation {
+  // This holds even if the drawn program would loop forever.
+  claim terminates
+
   traced = tracing.follow(program)
   text = "{listing.write(flow.of_trace(traced))}\n{usage.draw_map(traced)}"
   Translation { text, warnings: undefined_symbols(traced) }
