@@ -43,7 +43,6 @@ pub fn follow(take program: Program) -> Trace {
   positions[first_step()] = 0
   while done < steps.size {
     invariant 0 <= done <= steps.size and steps.size > 0 and steps[0] == first_step()
-    invariant every step in steps { program.grid.has(step.cell) }
     invariant is_indexed(steps, positions)
     invariant is_followed(program, steps, done)
     invariant is_reached_in_order(program, steps)
@@ -54,7 +53,6 @@ pub fn follow(take program: Program) -> Trace {
     spec before = steps
     for count, next in next_steps {
       invariant before.is_prefix_of(steps)
-      invariant every step in steps { program.grid.has(step.cell) }
       invariant is_indexed(steps, positions)
       invariant is_followed(program, steps, done)
       invariant is_reached_in_order(program, steps)
@@ -83,26 +81,10 @@ spec fn number_of(drawn: Grid, step: Step) -> Int {
   (cell * 4 + Int(step.heading)) * quote_modes + mode
 }
 
-proof fn numbers_differ(drawn: Grid, a: Step, b: Step) {
-  require drawn.has(a.cell), drawn.has(b.cell)
-  claim 0 <= number_of(drawn, a) < possible_steps(drawn)
-  claim a == b or number_of(drawn, a) != number_of(drawn, b)
-}
-
 // This is why tracing ends: each step has a different number, and the numbers run out.
 proof fn steps_are_finite(drawn: Grid, steps: [Step], positions: Map<Step, Size>) {
   require is_indexed(steps, positions), every step in steps { drawn.has(step.cell) }
   claim steps.size <= possible_steps(drawn)
-
-  prove every a in steps { 0 <= number_of(drawn, a) < possible_steps(drawn) } by {
-    numbers_differ(drawn, a, a)
-  }
-
-  prove every i in 0..steps.size {
-    every j in 0..i { number_of(drawn, steps[i]) != number_of(drawn, steps[j]) }
-  } by {
-    numbers_differ(drawn, steps[i], steps[j])
-  }
 
   pigeonhole_in_range(steps, step => number_of(drawn, step), 0, possible_steps(drawn))
 }
@@ -118,11 +100,7 @@ pub proof fn has_every_path(traced: Trace, path: [Step]) {
   require is_path(traced.program, path)
   claim every step in path { traced.steps.has(step) }
 
-  if path.size > 1 {
-    has_every_path(traced, path[..path.size - 1])
-    prove traced.steps.has(path[path.size - 2])
-    prove traced.program.leads_to(path[path.size - 2], path[path.size - 1])
-  }
+  if path.size > 1 { has_every_path(traced, path[..path.size - 1]) }
 }
 
 // The positions of the steps that can follow the one at this position.
