@@ -17,3 +17,14 @@
    steps, and no step is listed twice.
 5. A symbol inside quotes is only text. It never turns, tests or stops.
 6. Translation always finishes, even if my program would loop forever.
+
+## Other rules
+- A cell is one Unicode code point, however wide a terminal draws it. A byte-order mark is ignored,
+  and lines may end in CR LF.
+- A grid with no cells is refused. Empty lines count as rows, even at the end.
+- A blank can't be given a meaning, and a symbol can't be defined twice.
+- A symbol that the legend lacks is fine in quoted text or where it's never reached.
+- Quoted text has no escapes. If it isn't closed, it runs around the grid to its own opening quote.
+- An unused blank stays blank on the map, and isn't counted.
+- The grid is shown beside its map only if it has 36 columns or fewer.
+- Lines that are nested more than 40 deep are indented no further.

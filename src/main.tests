@@ -83,3 +83,18 @@ test "a reader that goes away is reported as lost output" with scenarios {
     expect process.wait_for_exit(1m) == 3
   })
 }
+
+const countdown_grid: Str = embed "../examples/countdown.grid"
+const countdown_listing: Str = embed "../examples/countdown.listing"
+const robot_grid: Str = embed "../examples/robot.grid"
+const robot_legend: Str = embed "../examples/robot.legend"
+const robot_listing: Str = embed "../examples/robot.listing"
+
+test "the examples" with scenarios {
+  with_tool(() => {
+    write_file("robot.legend", robot_legend)
+    expect run_command("", input: countdown_grid) == CommandResult { stdout: countdown_listing }
+    expect run_command("-l robot.legend", input: robot_grid)
+      == CommandResult { stdout: robot_listing }
+  })
+}

@@ -1,0 +1,4 @@
+v     @,,,"Go!"<  lift off
+>&>:#v_        ^
+  ^  >:.1-#9v
+  ^         <

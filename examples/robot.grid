@@ -1,0 +1,4 @@
+→ →CpW f↓
+  ↑     ←
+     t
+     \'Done'■
