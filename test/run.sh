@@ -20,6 +20,15 @@ expect_text() {
 
 echo '1.@' > one.grid
 expect_exit 0 one.grid
+expect_text out '1:2 →  print number'
+
+echo '>' > forever.grid
+expect_exit 0 < forever.grid
+expect_text out 'do nothing'
+
+echo '1x' > typo.grid
+expect_exit 1 typo.grid
+expect_text err "1:2: the legend doesn't define x"
 
 expect_exit 2 missing
 expect_text err 'no such file or folder'

@@ -1,0 +1,37 @@
+#!/bin/sh
+# Translates grids that are very long, very deep and very tangled with the built program, $PROGRAM.
+set -eu
+
+repeat() { awk -v text="$1" -v count="$2" 'BEGIN { while (count--) printf "%s", text }'; }
+
+expect_lines() {
+  found=$(grep -cF -- "$2" out) || true
+  [ "$found" = "$1" ] || { echo "expected $1 lines with '$2', but got $found"; exit 1; }
+}
+
+{ repeat 1 1000000; echo @; } | "$PROGRAM" > out
+expect_lines 1000000 'push 1'
+
+# Each test can jump past the next, so the blocks nest about as deep as the row is long.
+{ repeat '?' 100000; echo @@; } | "$PROGRAM" > out
+expect_lines 100000 'pop = 0'
+expect_lines 1 'Map: 0 unused'
+
+# Each test can send the pointer back to the one before, so the loops nest 2,000 deep.
+printf '> go east\nU test ahead back lucky\n@ stop\n' > bounce.legend
+{ printf '>'; repeat U 2000; echo @; } | "$PROGRAM" --legend bounce.legend > out
+expect_lines 3999 lucky
+
+# A 150 by 150 tangle of tests and mirrors, whose loops have many entries.
+awk 'BEGIN {
+  state = 1
+  for (row = 0; row < 150; row++) {
+    for (column = 0; column < 150; column++) {
+      state = state * 16807 % 2147483647
+      printf "%s", row == 0 && column < 4 ? "?" : substr("/\\_|???1", state % 8 + 1, 1)
+    }
+    print ""
+  }
+}' | "$PROGRAM" > out
+[ "$(grep -c 'entry := ' out)" -gt 10000 ]
+[ -z "$(grep -oE '^ *[0-9]+:[0-9]+ [^ ]+' out | sort | uniq -d)" ]
