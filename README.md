@@ -81,7 +81,7 @@ Proved, for every grid and legend:
 Only tested:
 - That the listing does what the grid does, and has each step that does something once. The tests
   run the printed text beside a separate model of the language, along every path, for thousands of
-  grids, and beside every flow graph of up to four steps.
+  grids, and beside every flow graph of up to five steps.
 - What the proofs build on: reading the grid and the legend, which way each arrow and mirror sends
   the pointer, and which cell is next. Also the map's layout and its count.
 - That translation doesn't crash. Its inner assumptions are checked at run time, such as that each

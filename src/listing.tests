@@ -97,7 +97,7 @@ fn check_all(done: [List<Size>], next: [Size], met: Size, limit: Size) -> Int {
   count
 }
 
-test "a listing does what its graph does, for every graph of up to four steps" {
+test "a listing does what its graph does, for every graph of up to five steps" {
   set_time_limit(120s)
-  expect check_all([[1]], [], met: 2, limit: 4) > 10_000
+  expect check_all([[1]], [], met: 2, limit: 5) > 100_000
 }
