@@ -24,6 +24,14 @@ pub fn Problem.message(self) -> Text {
 
 pub fn parse(text: Str) -> Grid {
   claim terminates
+  claim never panics
+
+  // Each line is a row, and the grid is exactly as wide as the longest.
+  claim if succeeds {
+    result.rows == text.lines().map(line => line.char_list())
+      and (every row in result.rows { row.size <= result.width })
+      and any row in result.rows { row.size == result.width }
+  }
 
   rows = text.lines().map(line => line.char_list())
   var width: Size = 0

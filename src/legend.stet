@@ -34,6 +34,7 @@ pub fn Legend.meaning_of(self, symbol: Char) -> Meaning {
 
 pub fn parse(text: Str) -> Legend {
   claim terminates
+  claim never panics
 
   var meanings = Map<Char, Meaning>()
   for index, line in text.lines() {

@@ -38,7 +38,26 @@ table reflected(mirror: Mirror, heading: Direction) -> Direction {
   :upright or :flat | _                => heading
 }
 
+// What each move does to the pointer's velocity. It's geometry, and uses none of the turns above.
+pub spec fn Move.sends(self, from: Direction, to: Direction) -> Bool {
+  (down, across) = (from.row_step, from.column_step)
+  velocity = (to.row_step, to.column_step)
+  match self {
+    :face(direction) => to == direction
+    :ahead | :skip => to == from
+    :left => velocity == (-across, down)
+    :right => velocity == (across, -down)
+    :back => velocity == (-down, -across)
+    :bounce(:rising) => velocity == (-across, -down)
+    :bounce(:falling) => velocity == (across, down)
+    :bounce(:upright) => velocity == (down, -across)
+    :bounce(:flat) => velocity == (-down, across)
+  }
+}
+
 pub fn Move.heading_after(self, heading: Direction) -> Direction {
+  claim every to: Direction { @sends(heading, to) == (to == result) }
+
   match self {
     :face(direction) => direction
     :ahead | :skip => heading

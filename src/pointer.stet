@@ -23,8 +23,9 @@ pub fn Program.meaning_at(self, step: Step) -> Meaning {
   @legend.meaning_of(@grid.symbol_at(step.cell))
 }
 
-// The language's rule for when one step can follow another.
-pub spec fn Program.leads_to(self, from: Step, to: Step) -> Bool {
+// The language's rule for which step follows another. `holds` is how the test comes out, if `from`
+// is one. The rule shares nothing with the code that moves the pointer.
+pub spec fn Program.goes_to(self, from: Step, holds: Bool, to: Step) -> Bool {
   if not @grid.has(from.cell) { return false }
   symbol = @grid.symbol_at(from.cell)
   if from.quote is some(closing) {
@@ -36,25 +37,60 @@ pub spec fn Program.leads_to(self, from: Step, to: Step) -> Bool {
     :go(move) => to.quote is none and is_move(@grid, from, move, to)
     :action(_) => to.quote is none and is_move(@grid, from, :ahead, to)
     :choice(if_true, if_false, _) =>
-      to.quote is none and (is_move(@grid, from, if_true, to) or is_move(@grid, from, if_false, to))
+      to.quote is none and is_move(@grid, from, if holds { if_true } else { if_false }, to)
     :quote(_) => to.quote == symbol and is_move(@grid, from, :ahead, to)
     :stop | :undefined => false
   }
 }
 
-spec fn is_move(drawn: Grid, from: Step, move: Move, to: Step) -> Bool {
-  ahead = neighbor(drawn, from.cell, to.heading)
-  to.heading == move.heading_after(from.heading)
-    and to.cell == if move is :skip { neighbor(drawn, ahead, to.heading) } else { ahead }
+pub spec fn Program.leads_to(self, from: Step, to: Step) -> Bool {
+  @goes_to(from, true, to) or @goes_to(from, false, to)
 }
 
-// For a test, the step that follows when its condition holds comes first.
+spec fn is_move(drawn: Grid, from: Step, move: Move, to: Step) -> Bool {
+  require drawn.has(from.cell)
+
+  ahead = cell_beyond(drawn, from.cell, to.heading)
+  move.sends(from.heading, to.heading)
+    and to.cell == if move is :skip { cell_beyond(drawn, ahead, to.heading) } else { ahead }
+}
+
+// North is up the page. A pointer that leaves at one edge comes back in at the opposite one.
+spec fn cell_beyond(drawn: Grid, cell: Cell, heading: Direction) -> Cell {
+  require drawn.has(cell)
+  claim drawn.has(result)
+
+  (last_row, last_column) = (drawn.height() - 1, drawn.width - 1)
+  match heading {
+    :north => Cell { ..cell, row: if cell.row == 0 { last_row } else { cell.row - 1 } }
+    :south => Cell { ..cell, row: if cell.row == last_row { 0 } else { cell.row + 1 } }
+    :west => Cell { ..cell, column: if cell.column == 0 { last_column } else { cell.column - 1 } }
+    :east => Cell { ..cell, column: if cell.column == last_column { 0 } else { cell.column + 1 } }
+  }
+}
+
+// Whether the pointer can jump over `cell` as it leaves this step.
+pub spec fn Program.jumps_over(self, step: Step, cell: Cell) -> Bool {
+  @grid.has(step.cell)
+    and step.quote is none
+    and can_skip(@legend.meaning_of(@grid.symbol_at(step.cell)))
+    and cell == cell_beyond(@grid, step.cell, step.heading)
+}
+
+spec fn can_skip(meaning: Meaning) -> Bool {
+  meaning is :go(:skip) | :choice(:skip, _, _) | :choice(_, :skip, _)
+}
+
 pub fn Program.next_steps(self, step: Step) -> List<Step> {
   require @grid.has(step.cell)
   claim every next in result { @grid.has(next.cell) and @leads_to(step, next) }
   claim every next: Step {
     if @leads_to(step, next) { result.has(next) }
   }
+
+  // The step that follows when a test's condition holds comes first, and the other one last.
+  claim every next: Step { @goes_to(step, true, next) == (result.first() == next) }
+  claim every next: Step { @goes_to(step, false, next) == (result.last() == next) }
 
   // A test never loses an outcome, and quoted text never turns, tests or stops.
   claim (result.size == 2)
@@ -82,16 +118,10 @@ pub fn Program.next_steps(self, step: Step) -> List<Step> {
 // The cell that the pointer jumps over, if it can skip at this step.
 pub fn Program.skipped_cell(self, step: Step) -> Cell? {
   require @grid.has(step.cell)
-  claim (result is not none)
-    == (step.quote is none and can_skip(@legend.meaning_of(@grid.symbol_at(step.cell))))
-  claim if result is some(cell) { cell == neighbor(@grid, step.cell, step.heading) }
+  claim every cell: Cell { @jumps_over(step, cell) == (result == cell) }
 
   if not moves_of(@meaning_at(step)).has(:skip) { return none }
   neighbor(@grid, step.cell, step.heading)
-}
-
-spec fn can_skip(meaning: Meaning) -> Bool {
-  meaning is :go(:skip) | :choice(:skip, _, _) | :choice(_, :skip, _)
 }
 
 fn moves_of(meaning: Meaning) -> List<Move> {
@@ -103,8 +133,10 @@ fn moves_of(meaning: Meaning) -> List<Move> {
   }
 }
 
-// The grid's opposite edges are joined.
 fn neighbor(drawn: Grid, cell: Cell, heading: Direction) -> Cell {
+  require drawn.has(cell)
+  claim result == cell_beyond(drawn, cell, heading)
+
   Cell {
     row: (cell.row + heading.row_step).floor_mod(drawn.height()),
     column: (cell.column + heading.column_step).floor_mod(drawn.width),
