@@ -1,6 +1,7 @@
 // A slow, plain version of the grid language, written from README.md. It shares no code with the
-// program, and knows only the legend below.
+// program.
 
+// A legend with a symbol for each kind of meaning.
 pub const legend_text = """
   > go east
   < go west
@@ -26,50 +27,71 @@ pub const legend_text = """
 
 pub data Pointer { x: Int = 0, y: Int = 0, dx: Int = 1, dy: Int = 0, quote: Char? = none }
 
-pub type Model { pub readonly rows: List<List<Char>> }
+// `definitions` has the words after each symbol of the legend.
+pub type Model { pub readonly rows: List<List<Char>>, definitions: Map<Char, List<Text>> }
 
 // The rows are filled out to one length.
-pub fn of(drawing: Str) -> Model {
+pub fn of(drawing: Str, legend: Str) -> Model {
   width = drawing.lines().map(line => line.char_count()).max() else 0
-  Model { rows: drawing.lines().map(line => line.pad_end(width).char_list()) }
+  var definitions = Map<Char, List<Text>>()
+  for line in legend.lines() {
+    definitions[line.char_list()[0]] = line.words().list()[1..].map(word => "{word}")
+  }
+
+  definitions[' '] = ["go", "ahead"]
+  Model { rows: drawing.lines().map(line => line.pad_end(width).char_list()), definitions }
 }
 
 pub fn Model.symbol(self, at: Pointer) -> Char { @rows[at.y][at.x] }
+
+// The legend's words for what happens at this step. There are none for an undefined symbol.
+pub fn Model.definition(self, at: Pointer) -> List<Text> {
+  if at.quote is not none { return ["go", "ahead"] }
+  @definitions.get(@symbol(at)) else []
+}
 
 fn Model.forward(self, at: Pointer) -> Pointer {
   (width, height) = (@rows[0].size, @rows.size)
   Pointer { ..at, x: (at.x + at.dx + width) % width, y: (at.y + at.dy + height) % height }
 }
 
-pub fn Model.next(self, at: Pointer) -> List<Pointer> {
-  symbol = @symbol(at)
-  if at.quote == symbol { return [@forward(Pointer { ..at, quote: none })] }
-  if at.quote is not none { return [@forward(at)] }
-
-  (dx, dy) = (at.dx, at.dy)
-  headings: List<(Int, Int)> = match symbol {
-    '"' | '\'' => return [@forward(Pointer { ..at, quote: symbol })]
-    '#' => return [@forward(@forward(at))]
-    '?' => return [@forward(@forward(at)), @forward(at)]
-    ' ' | 'a' => [(dx, dy)]
-    '>' => [(1, 0)]
-    '<' => [(-1, 0)]
-    '^' => [(0, -1)]
-    'v' => [(0, 1)]
-    'L' => [(dy, -dx)]
-    'R' => [(-dy, dx)]
-    'B' => [(-dx, -dy)]
-    '/' => [(-dy, -dx)]
-    '\\' => [(dy, dx)]
-    'I' => [(-dx, dy)]
-    '-' => [(dx, -dy)]
-    '_' => [(1, 0), (-1, 0)]
-    '|' => [(0, 1), (0, -1)]
-    'T' => [(dy, -dx), (-dy, dx)]
+// The moves that this step can make. A mirror's is its shape.
+fn Model.moves(self, at: Pointer) -> List<Text> {
+  match @definition(at) {
+    ["go" | "mirror", move] => [move]
+    ["skip"] => ["skip"]
+    ["test", if_true, if_false, ..] => [if_true, if_false]
+    ["do" | "quote", ..] => ["ahead"]
     else => []
   }
+}
 
-  headings.map(heading => @forward(Pointer { ..at, dx: heading.0, dy: heading.1 }))
+pub fn Model.next(self, at: Pointer) -> List<Pointer> {
+  if at.quote == @symbol(at) { return [@forward(Pointer { ..at, quote: none })] }
+  if @definition(at) is ["quote", ..] { return [@forward(Pointer { ..at, quote: @symbol(at) })] }
+  @moves(at).map(move => @moved(at, move))
+}
+
+fn Model.moved(self, at: Pointer, move: Str) -> Pointer {
+  (dx, dy) = (at.dx, at.dy)
+  heading: (Int, Int) = match move {
+    "skip" => return @forward(@forward(at))
+    "ahead" => (dx, dy)
+    "east" => (1, 0)
+    "west" => (-1, 0)
+    "north" => (0, -1)
+    "south" => (0, 1)
+    "left" => (dy, -dx)
+    "right" => (-dy, dx)
+    "back" => (-dx, -dy)
+    "/" => (-dy, -dx)
+    "\\" => (dy, dx)
+    "|" => (-dx, dy)
+    "-" => (dx, -dy)
+    else => panic("a test's legend has an unknown move")
+  }
+
+  @forward(Pointer { ..at, dx: heading.0, dy: heading.1 })
 }
 
 pub fn Model.reachable(self) -> Set<Pointer> {
@@ -89,13 +111,13 @@ pub fn Pointer.margin(self) -> Text {
 // What a listing should say for this step, or none if it only moves.
 pub fn Model.listed_as(self, at: Pointer) -> Text? {
   symbol = @symbol(at)
-  if at.quote is not none or " ><^vLRB/\\I-#".contains("{symbol}") { return none }
-
-  words: Text = match symbol {
-    'a' => "act"
-    '@' => "stop"
-    '_' | '|' | '?' | 'T' => "is zero"
-    '"' | '\'' => "push {symbol}{@quoted_after(at)}{symbol}"
+  definition = @definition(at)
+  words: Text = match definition {
+    ["go" | "mirror" | "skip", ..] => return none
+    ["do", ..] => definition[1..].join(" ")
+    ["test", ..] => definition[3..].join(" ")
+    ["quote", ..] => "{definition[1..].join(" ")} {symbol}{@quoted_after(at)}{symbol}"
+    ["stop"] => "stop"
     else => "fail: undefined symbol {symbol}"
   }
 
@@ -118,7 +140,7 @@ pub fn Model.marks(self) -> List<List<Char>> {
   steps = @reachable()
   for at in steps {
     over = @forward(at)
-    if at.quote is none and @symbol(at) is '#' | '?' { marks[over.y][over.x] = '~' }
+    if @moves(at).has("skip") { marks[over.y][over.x] = '~' }
   }
 
   for at in steps { marks[at.y][at.x] = '.' }

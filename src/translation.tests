@@ -5,16 +5,16 @@ import ./reader { Reader }
 import ./grid
 
 // Compares all that's printed for a drawing with what the model says.
-fn check(drawing: Str) {
-  expected = model.of(drawing)
-  actual = translate(Program { grid: grid.parse(drawing), legend: legend.parse(model.legend_text) })
+fn check(drawing: Str, legend_text: Str = model.legend_text) {
+  expected = model.of(drawing, legend_text)
+  actual = translate(Program { grid: grid.parse(drawing), legend: legend.parse(legend_text) })
   (listing_text, some(map)) = actual.text.cut_text("\n\n") else panic("there's no map")
   printed = reader.read(listing_text)
 
   check_steps(expected, printed)
   check_paths(expected, printed)
   check_map(expected, map)
-  expect actual.warnings.size == undefined_count(expected)
+  expect actual.warnings == expected_warnings(expected)
 }
 
 // Each reachable step that does something is listed once, and nothing else is.
@@ -67,17 +67,14 @@ fn check_map(expected: Model, map: Str) {
   ) == marks
 }
 
-fn undefined_count(expected: Model) -> Int {
-  undefined =
-    expected.reachable().keys().filter(at => at.quote is none and expected.symbol(at) == 'é')
-  Set.of(undefined.map(at => (at.x, at.y))).size
+fn expected_warnings(expected: Model) -> List<Text> {
+  undefined = expected.reachable().keys().filter(at => expected.definition(at).is_empty())
+  cells = Set.of(undefined.map(at => (at.y, at.x))).keys().sorted()
+  cells.map(((y, x)) => "{y + 1}:{x + 1}: the legend doesn't define {expected.rows[y][x]}")
 }
 
-// Most drawings have few symbols that end a path, or they would be over too soon.
-fn random_drawing(seed: u32) -> Text {
-  var rng = random.new(seed), drawing = ""
-  extras = ["", "@é", "\"'#", "        ", "TTTTTT????", "aaaaaaaa"].filter(_ => rng.chance(0.5))
-  symbols = ("><^vLRB/\\I-#_|?Taa  " + extras.join("")).char_list()
+fn random_grid(edit rng: random.Rng, symbols: [Char]) -> Text {
+  var drawing = ""
   width = rng.between(1, 14)
   for row in 0..rng.between(1, 12) {
     length = if row > 0 and rng.chance(0.1) { rng.below(width) } else { width }
@@ -88,8 +85,60 @@ fn random_drawing(seed: u32) -> Text {
   drawing
 }
 
+// Most drawings have few symbols that end a path, or they would be over too soon.
+fn random_drawing(seed: u32) -> Text {
+  var rng = random.new(seed)
+  extras = ["", "@é", "\"'#", "        ", "TTTTTT????", "aaaaaaaa"].filter(_ => rng.chance(0.5))
+  random_grid(edit rng, ("><^vLRB/\\I-#_|?Taa  " + extras.join("")).char_list())
+}
+
 test "a random grid is translated as the model says" (seed: u32) {
   for more in 0..5 { check(random_drawing(seed *% 5 +% u32(more))) }
+}
+
+const all_moves: List<Text> = [
+  "north", "east", "south", "west", "left", "right", "back", "ahead", "skip",
+]
+
+const phrases: List<Text> = ["ready", "x > 0", "(a) or (b)", "ring the bell", "café"]
+
+fn pick(edit rng: random.Rng, words: [Text]) -> Text { words[rng.below(words.size)] }
+
+fn random_definition(edit rng: random.Rng) -> Text {
+  (move, other) = (pick(edit rng, all_moves), pick(edit rng, all_moves))
+  phrase = pick(edit rng, phrases)
+  match rng.below(20) {
+    0..=3 => "go {move}"
+    4..=5 => "mirror {pick(edit rng, ["/", "\\", "|", "-"])}"
+    6 => "skip"
+    7..=13 => "test {move} {other} {phrase}"
+    14..=17 => "do {phrase}"
+    18 => "quote {phrase}"
+    else => "stop"
+  }
+}
+
+// The symbols mean something new each time, and now and then one of them is left undefined.
+test "a random grid with a random legend is translated as the model says" (seed: u32) {
+  var rng = random.new(seed)
+  symbols = "ab>/#\"@é→(".char_list()
+  for _ in 0..5 {
+    var legend_text = ""
+    for symbol in symbols {
+      if rng.chance(0.97) { legend_text.add("{symbol} {random_definition(edit rng)}\n") }
+    }
+
+    check(random_grid(edit rng, symbols + [' ', ' ']), legend_text)
+  }
+}
+
+test "a test can make any two moves, from any direction" {
+  legend_text = "{model.legend_text}\n* test {each(all_moves)} {each(all_moves)} lucky"
+
+  // Each of the first rows sends the pointer into the * from another side.
+  for first_row in ["v      ", "   v   ", "      v", "   ^   "] {
+    check("{first_row}\n   a\n   a\n>aa*aa<\n   a\n   a", legend_text)
+  }
 }
 
 test "every grid of two by two is translated as the model says" {
