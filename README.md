@@ -68,6 +68,8 @@ Steps that only move the pointer have no line, and a quoted text is one line.
 - A loop that can be entered at several places begins by testing the variable `entry`, which
   `entry := 2` sets. That isn't part of your program, and it's why no `goto` is needed.
 - `loop { do nothing }` is where the pointer circles forever without any action.
+- Words from your legend that could be taken for the listing's own are put in backticks, so
+  `do break` is listed as `` `break` ``.
 
 ## What's proved, and what's tested
 

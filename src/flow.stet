@@ -3,6 +3,7 @@
 import graph
 import ./pointer { Step }
 import ./tracing { Trace }
+import ./wording
 
 // A node with two successors is a test: `text` is its condition, and the first successor follows
 // when that holds. A node with none ends the program. `step` is none if the translation added it.
@@ -41,8 +42,8 @@ fn text_at(traced: Trace, position: Size) -> Text? {
   symbol = traced.program.grid.symbol_at(step.cell)
   match traced.program.meaning_at(step) {
     :go(_) => none
-    :action(words) | :choice(_, _, words) => words
-    :quote(words) => "{words} {symbol}{rest_of_quote(traced, position)}"
+    :action(words) | :choice(_, _, words) => wording.shown(words)
+    :quote(words) => "{wording.shown(words)} {symbol}{rest_of_quote(traced, position)}"
     :stop => "stop"
     :undefined => "fail: undefined symbol {symbol}"
   }

@@ -2,6 +2,7 @@
 import ./entries
 import ./flow { Node }
 import ./structure { Condition, Jump, Label, Line }
+import ./wording
 
 // Deeper lines are indented no further, or a tangled grid's listing would be mostly spaces.
 const deepest_indent = 40
@@ -92,11 +93,5 @@ fn name_of(label: Label, names: Map<Label, Text>) -> Str {
 
 fn condition_text(condition: Condition, nodes: [Node]) -> Text {
   text = nodes[condition.node].text
-  if not condition.is_negated {
-    text
-  } else if text.has(' ') {
-    "not ({text})"
-  } else {
-    "not {text}"
-  }
+  if condition.is_negated { wording.negated(text) } else { text }
 }

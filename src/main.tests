@@ -39,6 +39,19 @@ test "a legend of your own replaces the built-in one" with scenarios {
   })
 }
 
+test "a legend's words that look like the listing's own are in backticks" with scenarios {
+  with_tool(() => {
+    write_file("odd.legend", "? test skip ahead not ready\nb do break\ns do stop\n@ stop\n")
+    expect run_command("-l odd.legend", input: "?bs@").stdout.lines()[..5] == [
+      "1:1 →  if not (`not ready`) \{",
+      "1:2 →    `break`",
+      "       }",
+      "1:3 →  `stop`",
+      "1:4 →  stop",
+    ]
+  })
+}
+
 test "a legend that can't be read is refused" with scenarios {
   with_tool(() => {
     write_file("twice.legend", "@ stop\n@ skip\n")

@@ -1,5 +1,6 @@
 // Runs a printed listing as a person would read it, to see where control goes. It shares no code
-// with the program.
+// with the program. It goes by a line's words alone, and knows neither the legend nor which lines
+// ought to have coordinates.
 
 // `end` is the row that closes an opening row, and `parent` the opening row that a row is inside.
 data Row { margin: Text, code: Text, end: Int = -1, parent: Int = -1 }
@@ -16,8 +17,9 @@ pub fn read(listing: Str) -> Reader {
     for piece in pieces_of(code) {
       parent = open.last() else -1
       if piece.starts_with("}") { rows[open.pop() else panic("a stray brace")].end = rows.size }
-      if piece.ends_with("\{") { open.push(rows.size) }
-      rows.push(Row { margin, code: piece, parent })
+      row = Row { margin, code: piece, parent }
+      if row.opens() { open.push(rows.size) }
+      rows.push(row)
     }
   }
 
@@ -28,39 +30,60 @@ pub fn read(listing: Str) -> Reader {
 // Splits a line so that each piece has one brace at most.
 fn pieces_of(code: Str) -> List<Text> {
   if code.strip_prefix("} else ") is some(rest) { return ["} else", rest] }
-  if code.ends_with(" }") and code.cut_text(" \{ ") is (test, some(jump)) {
+  if code.starts_with("if ")
+      and code.ends_with(" }")
+      and code.cut_last_text(" \{ ") is (test, some(jump)) {
     return ["{test} \{", jump.trim_suffix(" }"), "}"]
   }
 
   [code]
 }
 
-// A row's condition, and whether it's negated.
-fn Row.condition(self) -> (Text, Bool)? {
-  text = (try (@code.strip_prefix("if ") else @code.cut_text("while ").1)).trim_suffix(" \{")
-  negated = text.strip_prefix("not ") else return (text, false)
-  (negated.trim_prefix("(").trim_suffix(")"), true)
+// A row's code, without the label of its loop or block.
+fn Row.unlabeled(self) -> Str {
+  (label, some(rest)) = @code.cut_text(": ") else return @code
+  if label.trim_end_chars(ascii_set("0123456789")) is "loop" | "block" { rest } else { @code }
 }
 
-fn Row.is_loop(self) -> Bool { @code.ends_with("loop \{") or @code.contains("while ") }
+fn Row.keyword(self) -> Str { @unlabeled().cut(' ').0 }
+
+fn Row.opens(self) -> Bool { @keyword() is "if" | "while" | "loop" | "\{" }
+
+fn Row.is_loop(self) -> Bool { @keyword() is "loop" | "while" }
+
+// A row's condition, and whether it's negated.
+fn Row.condition(self) -> (Text, Bool)? {
+  if @keyword() is not "if" | "while" { return none }
+  text = (try @unlabeled().cut(' ').1).trim_suffix(" \{")
+  negated = text.strip_prefix("not ") else return (text, false)
+  (negated.strip_prefix("(")?.strip_suffix(")") else negated, true)
+}
 
 fn Row.is_step(self) -> Bool {
   if @condition() is some((text, _)) { return not text.starts_with("entry = ") }
-  is_structure = ["}", "break", "continue", "entry := "].any(word => @code.starts_with(word))
-  not is_structure and not @code.ends_with("\{")
+  not @opens() and @keyword() is not "}" | "break" | "continue" | "entry"
 }
 
-// The coordinates and the words of the step on this row.
+// The coordinates and the words of the step on this row, without any backticks around those.
 pub fn Reader.step_at(self, at: Int) -> Text {
   row = @rows[at]
   words: Text = if row.condition() is some((text, _)) { text } else { row.code }
+  if words.strip_prefix("`")?.cut_last('`') is some((inside, some(after))) {
+    return "{row.margin} {inside}{after}".trim()
+  }
+
   "{row.margin} {words}".trim()
 }
 
+pub fn Reader.is_idle(self, at: Int) -> Bool { @rows[at].code == "do nothing" }
+
+pub fn Reader.is_end(self, at: Int) -> Bool { @rows[at].keyword() is "stop" | "fail:" }
+
+// The steps that do something.
 pub fn Reader.all_steps(self) -> List<Text> {
   var steps = List<Text>()
   for at, row in @rows {
-    if row.is_step() { steps.push(@step_at(at)) }
+    if row.is_step() and not @is_idle(at) { steps.push(@step_at(at)) }
   }
 
   steps
@@ -93,9 +116,9 @@ fn Reader.run_from(self, from: Int) -> Int {
       @rows[at + 1].end
     } else if row.code == "}" and @rows[row.parent].is_loop() {
       row.parent
-    } else if row.code.starts_with("break") {
+    } else if row.keyword() == "break" {
       @rows[@jump_target(at)].end + 1
-    } else if row.code.starts_with("continue") {
+    } else if row.keyword() == "continue" {
       if not @rows[@jump_target(at)].is_loop() { panic("only a loop can be continued") }
       @jump_target(at)
     } else {

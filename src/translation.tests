@@ -19,9 +19,7 @@ fn check(drawing: Str, legend_text: Str = model.legend_text) {
 
 // Each reachable step that does something is listed once, and nothing else is.
 fn check_steps(expected: Model, printed: Reader) {
-  listed = printed.all_steps()
-  expect Set.of(listed).size == listed.size
-  expect listed.filter(step => not step.ends_with("do nothing")).sorted()
+  expect printed.all_steps().sorted()
     == expected.reachable().filter_map(at => expected.listed_as(at)).sorted()
 }
 
@@ -33,12 +31,13 @@ fn check_paths(expected: Model, printed: Reader) {
     if expected.listed_as(at) is some(step) {
       expect printed.step_at(row) == step
       expect printed.is_test(row) == (expected.next(at).size == 2)
+      expect printed.is_end(row) == expected.next(at).is_empty()
       for outcome, next in expected.next(at) {
         pending.push((next, printed.next(row, outcome == 0)))
       }
     } else if idle_circle(expected, at) is some(circle) {
       expect circle.any(idle => printed.step_at(row) == "{idle.margin()} do nothing")
-      expect printed.next(row, true) == row
+      expect printed.is_idle(row) and printed.next(row, true) == row
     } else {
       pending.push((expected.next(at)[0], row))
     }
@@ -100,13 +99,39 @@ const all_moves: List<Text> = [
   "north", "east", "south", "west", "left", "right", "back", "ahead", "skip",
 ]
 
-const phrases: List<Text> = ["ready", "x > 0", "(a) or (b)", "ring the bell", "café"]
+const plain_phrases: List<Text> = [
+  "ready", "x > 0", "(a) or (b)", "(a)||(b)", "café", "breakfast", "wait while busy", "say: hi",
+]
+
+// These look like the listing's own words.
+const confusing_phrases: List<Text> = [
+  "break",
+  "break loop1",
+  "continue",
+  "}",
+  "\{",
+  "} else \{",
+  "loop \{",
+  "block1: \{",
+  "stop",
+  "if x \{",
+  "x \{ break }",
+  "loop1: while x \{",
+  "not ready",
+  "not (x > 0)",
+  "entry = 1",
+  "entry := 2",
+  "do nothing",
+  "fail: undefined symbol x",
+  "`stop`",
+  "`",
+]
 
 fn pick(edit rng: random.Rng, words: [Text]) -> Text { words[rng.below(words.size)] }
 
 fn random_definition(edit rng: random.Rng) -> Text {
   (move, other) = (pick(edit rng, all_moves), pick(edit rng, all_moves))
-  phrase = pick(edit rng, phrases)
+  phrase = pick(edit rng, if rng.chance(0.3) { confusing_phrases } else { plain_phrases })
   match rng.below(20) {
     0..=3 => "go {move}"
     4..=5 => "mirror {pick(edit rng, ["/", "\\", "|", "-"])}"
@@ -121,7 +146,7 @@ fn random_definition(edit rng: random.Rng) -> Text {
 // The symbols mean something new each time, and now and then one of them is left undefined.
 test "a random grid with a random legend is translated as the model says" (seed: u32) {
   var rng = random.new(seed)
-  symbols = "ab>/#\"@é→(".char_list()
+  symbols = "ab>/\"é→(\{}".char_list()
   for _ in 0..5 {
     var legend_text = ""
     for symbol in symbols {
@@ -139,6 +164,12 @@ test "a test can make any two moves, from any direction" {
   for first_row in ["v      ", "   v   ", "      v", "   ^   "] {
     check("{first_row}\n   a\n   a\n>aa*aa<\n   a\n   a", legend_text)
   }
+}
+
+test "a legend's words are never taken for the listing's own" {
+  phrase = each(confusing_phrases)
+  legend_text = "a do {phrase}\n' quote {phrase}\n? test skip ahead {phrase}\nB go back\n@ stop"
+  check(each("a@", "?a@", "?@a", "??a'x'a", "?aa?B"), legend_text)
 }
 
 test "every grid of two by two is translated as the model says" {

@@ -1,0 +1,28 @@
+// Keeps a legend's words apart from the listing's own, so that `do break` isn't read as a jump.
+
+// Whatever the listing itself says begins with one of these, or has a brace.
+const own_words: List<Text> = [
+  "if", "else", "while", "loop", "break", "continue", "not", "stop", "fail:", "do",
+]
+
+// The words as they are, or in backticks if they could be taken for the listing's own.
+pub fn shown(words: Str) -> Text {
+  claim result == words or result == "`{words}`"
+
+  if is_confusing(words) { "`{words}`" } else { words }
+}
+
+fn is_confusing(words: Str) -> Bool {
+  own_words.any(word => word == words.cut(' ').0)
+    or words.words().any(word => word == "entry")
+    or words.bytes.any(byte => byte is '{' | '}')
+    or words.starts_with("`")
+}
+
+// Anything but a single name gets parentheses, or the `not` would seem to cover only its beginning.
+pub fn negated(condition: Str) -> Text {
+  claim result == "not {condition}" or result == "not ({condition})"
+
+  is_name = condition.bytes.all(byte => byte.is_letter() or byte.is_digit() or byte == '_')
+  if is_name { "not {condition}" } else { "not ({condition})" }
+}
