@@ -52,6 +52,17 @@ fn report(exit_code: u8, message: Str) -> u8 {
 }
 
 fn run(options: Options) -> u8 {
+  // What's printed is the translation of the grid and the legend that were read.
+  claim before translate(program) {
+    last read_legend returned meanings
+      and last read_grid returned drawn
+      and identical(program, Program { legend: meanings, grid: drawn })
+  }
+
+  claim if succeeds and not options.show_legend {
+    last translate returned translated and io.printed() == "{translated.listing}\n{translated.map}"
+  }
+
   if options.show_legend {
     io.write_stdout(legend.default_text)
     return 0
@@ -59,7 +70,7 @@ fn run(options: Options) -> u8 {
 
   program = Program { legend: read_legend(options.legend), grid: read_grid(options.grid) }
   translated = translate(program)
-  io.write_stdout(translated.text)
+  io.write_stdout("{translated.listing}\n{translated.map}")
   for warning in translated.warnings { complain(warning) }
   if translated.warnings.is_empty() { 0 } else { exit_undefined_symbol }
 }

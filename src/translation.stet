@@ -6,15 +6,19 @@ import ./pointer { Program }
 import ./tracing { Trace }
 import ./usage
 
-pub data Translation { text: Text, warnings: List<Text> }
+pub data Translation { listing: Text, map: Text, warnings: List<Text> }
 
 pub fn translate(take program: Program) -> Translation {
   // This holds even if the drawn program would loop forever.
   claim terminates
+  claim usage.is_map_of(tracing.follow(old program), result.map)
 
   traced = tracing.follow(program)
-  text = "{listing.write(flow.of_trace(traced))}\n{usage.draw_map(traced)}"
-  Translation { text, warnings: undefined_symbols(traced) }
+  Translation {
+    listing: listing.write(flow.of_trace(traced)),
+    map: usage.draw_map(traced),
+    warnings: undefined_symbols(traced),
+  }
 }
 
 // One warning for each cell, however many directions it's reached from.

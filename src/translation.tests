@@ -8,12 +8,11 @@ import ./grid
 fn check(drawing: Str, legend_text: Str = model.legend_text) {
   expected = model.of(drawing, legend_text)
   actual = translate(Program { grid: grid.parse(drawing), legend: legend.parse(legend_text) })
-  (listing_text, some(map)) = actual.text.cut_text("\n\n") else panic("there's no map")
-  printed = reader.read(listing_text)
+  printed = reader.read(actual.listing)
 
   check_steps(expected, printed)
   check_paths(expected, printed)
-  check_map(expected, map)
+  check_map(expected, actual.map)
   expect actual.warnings == expected_warnings(expected)
 }
 

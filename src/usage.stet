@@ -10,15 +10,53 @@ pub type Usage { visited: Set<Cell>, skipped: Set<Cell> }
 // A wider grid is left out from beside its map, where it would make a terminal's lines wrap.
 const widest_grid_shown = 36
 
+// What the map has to show for a cell. A trace has exactly the steps that can be reached.
+pub spec fn mark_for(traced: Trace, cell: Cell) -> u8 {
+  drawn = traced.program.grid
+  if any step in traced.steps { step.cell == cell } { return '.' }
+  if any step in traced.steps { traced.program.jumps_over(step, cell) } { return '~' }
+  if drawn.has(cell) and drawn.symbol_at(cell) != blank { 'X' } else { ' ' }
+}
+
+spec fn marks_for(traced: Trace, row: Size) -> [u8] {
+  range_list(0, traced.program.grid.width).map(column => mark_for(traced, Cell { row, column }))
+}
+
+// The whole map: how many cells are marked X, and then each row's marks, in order.
+pub spec fn is_map_of(traced: Trace, text: [u8]) -> Bool {
+  drawn = traced.program.grid
+  count = unused_above(traced, drawn.height())
+  text
+    == "Map: "
+      + decimal_with_commas(count)
+      + " unused symbol"
+      + (if count == 1 { "" } else { "s" })
+      + "  (X unused, . used, ~ only skipped)\n"
+      + ruler_line(drawn)
+      + lines_above(traced, drawn.height())
+}
+
+spec fn unused_above(traced: Trace, rows: Size) -> Int {
+  if rows == 0 { return 0 }
+  unused_above(traced, rows - 1) + marks_for(traced, rows - 1).count(mark => mark == 'X')
+}
+
+spec fn lines_above(traced: Trace, rows: Size) -> [u8] {
+  if rows == 0 { return [] }
+  drawn = traced.program.grid
+  number = signed_decimal(rows).pad_start(signed_decimal(drawn.height()).size, ' ')
+  line = number + " " + marks_for(traced, rows - 1) + shown_beside(drawn, rows - 1)
+  lines_above(traced, rows - 1) + line.trim_end_chars(" ") + "\n"
+}
+
 pub fn survey(traced: Trace) -> Usage {
   claim every cell: Cell {
     (result.use_of(cell) == :visited) == any step in traced.steps { step.cell == cell }
   }
 
   claim every cell: Cell {
-    (result.use_of(cell) == :unused) == not any step in traced.steps {
-      step.cell == cell or traced.program.skipped_cell(step) == cell
-    }
+    (result.use_of(cell) == :unused)
+      == not any step in traced.steps { step.cell == cell or traced.program.jumps_over(step, cell) }
   }
 
   var visited = Set<Cell>(), skipped = Set<Cell>()
@@ -29,7 +67,7 @@ pub fn survey(traced: Trace) -> Usage {
 
     invariant every cell: Cell {
       skipped.has(cell)
-        == any earlier in traced.steps[..done] { traced.program.skipped_cell(earlier) == cell }
+        == any earlier in traced.steps[..done] { traced.program.jumps_over(earlier, cell) }
     }
 
     visited.add(step.cell)
@@ -43,12 +81,15 @@ pub fn Usage.use_of(self, cell: Cell) -> Use {
   if @visited.has(cell) { :visited } else if @skipped.has(cell) { :skipped } else { :unused }
 }
 
-// However the tests come out, the pointer never lands on or jumps over a cell that's called unused.
+// However the tests come out, the map never calls a cell unused if the pointer lands on it or jumps
+// over it.
 pub proof fn no_cell_on_a_path_is_unused(traced: Trace, path: [Step]) {
   require tracing.is_path(traced.program, path)
-  claim every step in path { survey(traced).use_of(step.cell) == :visited }
+  claim every step in path { mark_for(traced, step.cell) == '.' }
   claim every step in path {
-    if traced.program.skipped_cell(step) is some(cell) { survey(traced).use_of(cell) != :unused }
+    every cell: Cell {
+      if traced.program.jumps_over(step, cell) { mark_for(traced, cell) is '.' | '~' }
+    }
   }
 
   tracing.has_every_path(traced, path)
@@ -62,9 +103,11 @@ table mark(use: Use, is_blank: Bool) -> u8 {
 }
 
 fn row_marks(usage: Usage, drawn: Grid, row: Size) -> Text {
+  require row < drawn.height()
   claim result.size == drawn.width
   claim every column in 0..drawn.width {
-    (result[column] is 'X' | ' ') == (usage.use_of(Cell { row, column }) == :unused)
+    result[column]
+      == mark(usage.use_of(Cell { row, column }), drawn.symbol_at(Cell { row, column }) == blank)
   }
 
   var marks = ""
@@ -77,30 +120,36 @@ fn row_marks(usage: Usage, drawn: Grid, row: Size) -> Text {
 }
 
 pub fn draw_map(traced: Trace) -> Text {
+  claim is_map_of(traced, result)
+  claim never panics
+
   drawn = traced.program.grid
   usage = survey(traced)
-  margin = "{drawn.height()}".size
-  var map = "{" ".repeat(margin)} {ruler(drawn.width)}\n", unused_count = 0
-  for row, symbols in drawn.rows {
+  var lines = "", unused_count = 0
+  for row in 0..drawn.height() {
+    invariant lines == lines_above(traced, row) and unused_count == unused_above(traced, row)
+    invariant 0 <= unused_count <= lines.size
+
     marks = row_marks(usage, drawn, row)
-    unused_count += marks.count("X")
-
-    var line = "{"{row + 1}".pad_start(margin)} {marks}"
-    if drawn.width <= widest_grid_shown {
-      line.add("   ")
-      for symbol in symbols { line.push_char(symbol) }
-    }
-
-    map.add("{line.trim_end()}\n")
+    prove marks == marks_for(traced, row)
+    line = "{"{row + 1}".pad_start(margin_width(drawn))} {marks}{shown_beside(drawn, row)}"
+    lines.add("{line.trim_end_chars(" ")}\n")
+    unused_count += marks.bytes.count(mark => mark == 'X')
   }
 
-  count = unused_count.with_noun("unused symbol", "unused symbols")
-  "Map: {count}  (X unused, . used, ~ only skipped)\n{map}"
+  count = unused_count.with_noun("unused symbol")
+  "Map: {count}  (X unused, . used, ~ only skipped)\n{ruler_line(drawn)}{lines}"
 }
 
+fn margin_width(drawn: Grid) -> Size { "{drawn.height()}".size }
+
 // The last digit of each column's number.
-fn ruler(width: Size) -> Text {
+fn ruler_line(drawn: Grid) -> Text {
   var digits = ""
-  for number in 1..=width { digits.add_int(number % 10) }
-  digits
+  for number in 1..=drawn.width { digits.add_int(number % 10) }
+  "{" ".repeat(margin_width(drawn))} {digits}\n"
+}
+
+fn shown_beside(drawn: Grid, row: Size) -> Text {
+  if drawn.width > widest_grid_shown { "" } else { "   {Text.from_chars(drawn.rows[row])}" }
 }
