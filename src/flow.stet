@@ -1,7 +1,9 @@
 // Reduces a trace to a graph of the steps that do something. Steps that only move the pointer
 // become its edges, and each quoted text becomes one node.
 import graph
-import ./pointer { Step }
+import ./gliding { only_moves }
+import ./pointer { Program, Step }
+import ./quoting
 import ./tracing { Trace }
 import ./wording
 
@@ -17,7 +19,7 @@ pub fn of_trace(traced: Trace) -> List<Node> {
   var nodes: List<Node> = [Node { text: "start" }]
   var node_at = List<Size?>.filled(traced.steps.size, none)
   for position, step in traced.steps {
-    text = text_at(traced, position) else continue
+    text = text_at(traced.program, step) else continue
     node_at[position] = nodes.size
     nodes.push(Node { text, step })
   }
@@ -37,30 +39,39 @@ pub fn to_graph(nodes: [Node]) -> graph.Graph {
 }
 
 // What the listing says for a step. It's none for a step that only moves the pointer.
-fn text_at(traced: Trace, position: Size) -> Text? {
-  step = traced.steps[position]
-  symbol = traced.program.grid.symbol_at(step.cell)
-  match traced.program.meaning_at(step) {
+fn text_at(program: Program, step: Step) -> Text? {
+  require program.grid.has(step.cell)
+  claim (result is none) == only_moves(program, step)
+  claim if result is some(text) { says(program, step, text) }
+  claim never panics
+
+  symbol = program.grid.symbol_at(step.cell)
+  match program.meaning_at(step) {
     :go(_) => none
     :action(words) | :choice(_, _, words) => wording.shown(words)
-    :quote(words) => "{wording.shown(words)} {symbol}{rest_of_quote(traced, position)}"
+    :quote(words) =>
+      "{wording.shown(words)} {symbol}{Text.from_chars(quoting.text_after(program, step))}"
     :stop => "stop"
     :undefined => "fail: undefined symbol {symbol}"
   }
 }
 
-// The symbols after an opening quote, up to and including the closing one.
-fn rest_of_quote(traced: Trace, opening: Size) -> Text {
-  var text = "", position = opening
-  for _ in traced.steps {
-    position = traced.successors(position)[0]
-    step = traced.steps[position]
-    symbol = traced.program.grid.symbol_at(step.cell)
-    text.push_char(symbol)
-    if step.quote == symbol { return text }
-  }
+spec fn says(program: Program, step: Step, text: Str) -> Bool {
+  opaque
 
-  panic("quoted text runs straight, so it ends at its own opening quote if not before")
+  if not program.grid.has(step.cell) { return false }
+  if only_moves(program, step) { return text == "do nothing" }
+  symbol = program.grid.symbol_at(step.cell)
+  match program.legend.meaning_of(symbol) {
+    :action(words) | :choice(_, _, words) => text == wording.shown(words)
+    :quote(words) => any symbols: List<Char> {
+      quoting.is_quoted(program, step, symbols)
+        and text == "{wording.shown(words)} {symbol}{Text.from_chars(symbols)}"
+    }
+    :stop => text == "stop"
+    :undefined => text == "fail: undefined symbol {symbol}"
+    :go(_) => false
+  }
 }
 
 // `node_at` has the first node at or after each step, where that's known yet. Paths share their

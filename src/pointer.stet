@@ -47,6 +47,17 @@ pub spec fn Program.leads_to(self, from: Step, to: Step) -> Bool {
   @goes_to(from, true, to) or @goes_to(from, false, to)
 }
 
+// How many ways the pointer can leave a step.
+pub spec fn Program.outcome_count(self, step: Step) -> Int {
+  if not @grid.has(step.cell) { return 0 }
+  if step.quote is not none { return 1 }
+  match @legend.meaning_of(@grid.symbol_at(step.cell)) {
+    :choice(_, _, _) => 2
+    :go(_) | :action(_) | :quote(_) => 1
+    :stop | :undefined => 0
+  }
+}
+
 spec fn is_move(drawn: Grid, from: Step, move: Move, to: Step) -> Bool {
   require drawn.has(from.cell)
 
@@ -93,8 +104,7 @@ pub fn Program.next_steps(self, step: Step) -> List<Step> {
   claim every next: Step { @goes_to(step, false, next) == (result.last() == next) }
 
   // A test never loses an outcome, and quoted text never turns, tests or stops.
-  claim (result.size == 2)
-    == (step.quote is none and @legend.meaning_of(@grid.symbol_at(step.cell)) is :choice(_, _, _))
+  claim result.size == @outcome_count(step)
   claim if step.quote is not none { result.size == 1 and result[0].heading == step.heading }
 
   symbol = @grid.symbol_at(step.cell)

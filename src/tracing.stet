@@ -105,6 +105,14 @@ pub proof fn has_every_path(traced: Trace, path: [Step]) {
 
 // The positions of the steps that can follow the one at this position.
 pub fn Trace.successors(self, position: Size) -> List<Size> {
+  require position < @steps.size
+  claim result.size == @program.outcome_count(@steps[position])
+  claim every outcome, next in result {
+    next < @steps.size and @program.goes_to(@steps[position], outcome == 0, @steps[next])
+  }
+
+  claim never panics
+
   @program.next_steps(@steps[position]).map(next => {
     @positions.get(next) else panic("a trace has every step that can come next")
   })

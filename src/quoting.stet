@@ -1,0 +1,68 @@
+// Reads the text that follows an opening quote.
+import ./gliding { Route }
+import ./grid { Cell, Grid }
+import ./pointer { Program, Step }
+
+// `symbols` are on the steps that follow `opening`, up to the first that has its symbol again.
+pub spec fn is_quoted(program: Program, opening: Step, symbols: [Char]) -> Bool {
+  program.grid.has(opening.cell)
+    and symbols.find(program.grid.symbol_at(opening.cell)) is some(closing)
+    and closing == symbols.size - 1
+    and any route: Route { spells(program, opening, route, symbols) }
+}
+
+spec fn spells(program: Program, opening: Step, route: Route, symbols: [Char]) -> Bool {
+  route.steps.size == symbols.size and every i, step in route.steps {
+    program.leads_to(if i == 0 { opening } else { route.steps[i - 1] }, step)
+      and program.grid.has(step.cell)
+      and symbols[i] == program.grid.symbol_at(step.cell)
+  }
+}
+
+// The symbols after an opening quote, up to and including the closing one.
+pub fn text_after(program: Program, opening: Step) -> List<Char> {
+  require program.grid.has(opening.cell)
+  proved require program.meaning_at(opening) is :quote(_)
+  claim is_quoted(program, opening, result)
+  claim terminates
+  claim never panics
+
+  quote = program.grid.symbol_at(opening.cell)
+  var symbols = List<Char>(), step = program.next_steps(opening)[0]
+  spec var route = Route { steps: [] }
+  loop {
+    invariant program.grid.has(step.cell) and step.quote == quote and is_in_line(opening, step)
+    invariant spells(program, opening, route, symbols) and not symbols.has(quote)
+    invariant program.leads_to(route.steps.last() else opening, step)
+
+    // Quoted text runs straight, so it ends at its own opening quote if not before.
+    decreases cells_until(program.grid, step, opening.cell)
+
+    symbol = program.grid.symbol_at(step.cell)
+    symbols.push(symbol)
+    spec route = Route { steps: route.steps + [step] }
+    prove spells(program, opening, route, symbols)
+    if symbol == quote { return symbols }
+    step = program.next_steps(step)[0]
+  }
+}
+
+spec fn is_in_line(opening: Step, step: Step) -> Bool {
+  step.heading == opening.heading
+    and if step.heading is :east | :west {
+      step.cell.row == opening.cell.row
+    } else {
+      step.cell.column == opening.cell.column
+    }
+}
+
+spec fn cells_until(drawn: Grid, step: Step, goal: Cell) -> Int {
+  (ahead, around) = match step.heading {
+    :east => (goal.column - step.cell.column, drawn.width)
+    :west => (step.cell.column - goal.column, drawn.width)
+    :south => (goal.row - step.cell.row, drawn.height())
+    :north => (step.cell.row - goal.row, drawn.height())
+  }
+
+  if ahead < 0 { ahead + around } else { ahead }
+}
