@@ -37,6 +37,7 @@ proof fn by_route(program: Program, route: Route, from: Step, to: Step) {
 }
 
 pub proof fn stays(program: Program, step: Step) {
+  about glides(program, step, step)
   claim glides(program, step, step)
 
   by_route(program, Route { steps: [step] }, step, step)
