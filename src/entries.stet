@@ -10,10 +10,18 @@ data Detour { top: Size, number: Int }
 
 // Returns a graph that does the same as `nodes`, and whose loops each have one entry.
 pub fn merge(take nodes: List<Node>) -> List<Node> {
+  proved require flow.is_graph(nodes)
+  claim flow.is_graph(result)
+
   drawn_count = nodes.size
   var detours = List<Detour?>.filled(drawn_count, none)
   for found in loops.find(nodes).loops {
-    if found.entries.size == 1 { continue }
+    invariant flow.is_graph(nodes) and drawn_count <= nodes.size
+    invariant every detour in detours {
+      if detour is some(way) { 0 < way.top < nodes.size }
+    }
+
+    if found.entries.size <= 1 { continue }
     top = add_top(edit nodes, found.entries)
     for index, entry in found.entries { detours[entry] = Detour { top, number: index + 1 } }
   }
@@ -31,6 +39,11 @@ pub fn merge(take nodes: List<Node>) -> List<Node> {
 
 // Adds a chain of tests that picks one of `entries`, and returns the first test.
 fn add_top(edit nodes: List<Node>, entries: [Size]) -> Size {
+  proved require flow.is_graph(nodes)
+    and entries.size > 0
+    and every entry in entries { 0 < entry < nodes.size }
+  claim flow.is_graph(nodes) and 0 < result < nodes.size and (old nodes).is_prefix_of(nodes)
+
   var otherwise = entries[entries.size - 1]
   for index in reverse 0..entries.size - 1 {
     nodes.push(Node { text: "entry = {index + 1}", next: [entries[index], otherwise] })

@@ -17,8 +17,15 @@ pub data Node { text: Text, step: Step? = none, next: List<Size> = [] }
 // entered along an edge. Every other node can be reached from it.
 pub const start: Size = 0
 
+// What the later stages need of any graph.
+pub spec fn is_graph(nodes: [Node]) -> Bool {
+  nodes.size > 0 and nodes[start].next.size == 1 and every node in nodes {
+    node.next.size <= 2 and every next in node.next { start < next < nodes.size }
+  }
+}
+
 pub fn of_trace(traced: Trace) -> List<Node> {
-  claim is_flow_of(traced, result)
+  claim is_flow_of(traced, result) and is_graph(result)
   claim never panics
 
   var walk = Walk.new(traced)

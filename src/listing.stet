@@ -8,6 +8,8 @@ import ./wording
 const deepest_indent = 40
 
 pub fn write(take drawn: List<Node>) -> Text {
+  proved require flow.is_graph(drawn)
+
   nodes = entries.merge(drawn)
   lines = structure.arrange(nodes)
   names = name_labels(lines)

@@ -35,6 +35,8 @@ pub data Place {
 pub data Outline { order: List<Size>, places: List<Place> }
 
 pub fn plan(nodes: [Node]) -> Outline {
+  proved require flow.is_graph(nodes)
+
   edges = flow.to_graph(nodes)
 
   // allow(slow-guard): there's only one start to check

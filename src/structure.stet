@@ -25,6 +25,8 @@ pub type Line =
 
 // Each loop of `nodes` must have one entry.
 pub fn arrange(nodes: [Node]) -> List<Line> {
+  proved require flow.is_graph(nodes)
+
   plan = outline.plan(nodes)
   var builder = Builder { finished: List.filled(nodes.size, Code {}) }
   for node in reverse plan.order { builder.finished[node] = builder.code_of(nodes, plan, node) }
