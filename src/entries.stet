@@ -2,6 +2,8 @@
 // several entries gets a new top, which picks an entry by a variable, and each edge that led to an
 // entry sets that variable and goes to the top. Copying the loop for each entry would need no
 // variable, but could make the listing exponentially long.
+part entries_claims
+
 import ./flow { Node }
 import ./loops
 
@@ -11,26 +13,45 @@ data Detour { top: Size, number: Int }
 // Returns a graph that does the same as `nodes`, and whose loops each have one entry.
 pub fn merge(take nodes: List<Node>) -> List<Node> {
   proved require flow.is_graph(nodes)
-  claim flow.is_graph(result)
+  claim flow.is_graph(result) and is_merge_of(old nodes, result)
 
+  spec drawn = nodes
   drawn_count = nodes.size
   var detours = List<Detour?>.filled(drawn_count, none)
   for found in loops.find(nodes).loops {
-    invariant flow.is_graph(nodes) and drawn_count <= nodes.size
-    invariant every detour in detours {
-      if detour is some(way) { 0 < way.top < nodes.size }
-    }
+    invariant flow.is_graph(nodes) and drawn.is_prefix_of(nodes)
+    invariant every index in drawn_count..nodes.size { is_added(nodes[index]) }
+    invariant are_detours(nodes, drawn_count, detours)
 
     if found.entries.size <= 1 { continue }
-    top = add_top(edit nodes, found.entries)
-    for index, entry in found.entries { detours[entry] = Detour { top, number: index + 1 } }
+    spec before = nodes
+    top = add_top(edit nodes, proof_only(drawn_count), found.entries)
+    proof picks_are_kept(before, nodes, drawn_count)
+    for index, entry in found.entries {
+      invariant are_detours(nodes, drawn_count, detours)
+
+      detours[entry] = Detour { top, number: index + 1 }
+    }
   }
 
   for source in 0..drawn_count {
+    invariant flow.is_graph(nodes) and is_merge_of(drawn, nodes)
+    invariant are_detours(nodes, drawn_count, detours)
+    invariant every later in source..drawn_count { nodes[later] == drawn[later] }
+
     for outcome in 0..nodes[source].next.size {
-      detour = detours[nodes[source].next[outcome]] else continue
+      invariant flow.is_graph(nodes) and is_merge_of(drawn, nodes)
+      invariant are_detours(nodes, drawn_count, detours)
+      invariant every later in source + 1..drawn_count { nodes[later] == drawn[later] }
+      invariant every later in outcome..drawn[source].next.size {
+        nodes[source].next[later] == drawn[source].next[later]
+      }
+
+      Detour { top, number } = detours[nodes[source].next[outcome]] else continue
+      spec before = nodes
       nodes[source].next[outcome] = nodes.size
-      nodes.push(Node { text: "entry := {detour.number}", next: [detour.top] })
+      nodes.push(Node { text: "entry := {number}", next: [top], entry: :sets(number) })
+      proof picks_are_kept(before, nodes, drawn_count)
     }
   }
 
@@ -38,15 +59,32 @@ pub fn merge(take nodes: List<Node>) -> List<Node> {
 }
 
 // Adds a chain of tests that picks one of `entries`, and returns the first test.
-fn add_top(edit nodes: List<Node>, entries: [Size]) -> Size {
-  proved require flow.is_graph(nodes)
-    and entries.size > 0
-    and every entry in entries { 0 < entry < nodes.size }
-  claim flow.is_graph(nodes) and 0 < result < nodes.size and (old nodes).is_prefix_of(nodes)
+fn add_top(edit nodes: List<Node>, drawn_count: ProofOnly<Size>, entries: [Size]) -> Size {
+  proved require flow.is_graph(nodes) and drawn_count <= nodes.size and entries.size > 0
+  proved require every entry in entries { flow.start < entry < drawn_count }
+  claim flow.is_graph(nodes) and flow.start < result < nodes.size
+  claim (old nodes).is_prefix_of(nodes)
+  claim every index in old nodes.size..nodes.size { is_added(nodes[index]) }
+  claim every index, entry in entries { picked(nodes, drawn_count, result, index + 1) == entry }
 
   var otherwise = entries[entries.size - 1]
   for index in reverse 0..entries.size - 1 {
-    nodes.push(Node { text: "entry = {index + 1}", next: [entries[index], otherwise] })
+    invariant flow.is_graph(nodes) and flow.start < otherwise < nodes.size
+    invariant (old nodes).is_prefix_of(nodes)
+    invariant every added in old nodes.size..nodes.size { is_added(nodes[added]) }
+    invariant every later in index..entries.size {
+      picked(nodes, drawn_count, otherwise, later + 1) == entries[later]
+    }
+
+    spec before = nodes
+    number = index + 1
+    nodes.push(Node {
+      text: "entry = {number}",
+      next: [entries[index], otherwise],
+      entry: :tests(number),
+    })
+
+    proof picks_are_kept(before, nodes, drawn_count)
     otherwise = nodes.size - 1
   }
 

@@ -11,7 +11,10 @@ import ./wording
 
 // A node with two successors is a test: `text` is its condition, and the first successor follows
 // when that holds. A node with none ends the program. `step` is none if the translation added it.
-pub data Node { text: Text, step: Step? = none, next: List<Size> = [] }
+pub data Node { text: Text, step: Step? = none, next: List<Size> = [], entry: EntryUse? = none }
+
+// What an added node does with the variable `entry`.
+pub type EntryUse = sets(Int) | tests(Int)
 
 // The first node does nothing and no edge leads to it, so even a loop at the very beginning is
 // entered along an edge. Every other node can be reached from it.

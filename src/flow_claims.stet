@@ -14,11 +14,12 @@ pub spec fn is_flow_of(traced: Trace, nodes: [Node]) -> Bool {
 
 spec fn are_steps(traced: Trace, nodes: [Node]) -> Bool {
   every index, node in nodes {
-    if index == start {
-      node.step is none
-    } else {
-      node.step is some(step) and traced.steps.has(step) and says(traced.program, step, node.text)
-    }
+    node.entry is none
+      and if index == start {
+        node.step is none
+      } else {
+        node.step is some(step) and traced.steps.has(step) and says(traced.program, step, node.text)
+      }
   }
 }
 
