@@ -18,21 +18,15 @@ pub fn write(take drawn: List<Node>) -> Text {
 
   var text = "", depth = 0
   for index, line in lines {
-    if closes(line) { depth -= 1 }
+    if line.closes() { depth -= 1 }
     text.add(" ".repeat(margin_width - margins[index].char_count()))
     text.add("{margins[index]}  {"  ".repeat(min(depth, deepest_indent))}")
     text.add("{code_of(line, nodes, names)}\n")
-    if opens(line) { depth += 1 }
+    if line.opens() { depth += 1 }
   }
 
   text
 }
-
-fn opens(line: Line) -> Bool {
-  line is not :statement(_) | :jump(_) | :jump_if(_, _) | :close
-}
-
-fn closes(line: Line) -> Bool { line is :open_else_if(_) | :open_else | :close }
 
 fn margin_of(line: Line, nodes: [Node]) -> Text {
   node = match line {

@@ -23,6 +23,32 @@ pub type Line =
   | open_block(Label)
   | close
 
+pub fn Line.opens(self) -> Bool {
+  self is not :statement(_) | :jump(_) | :jump_if(_, _) | :close
+}
+
+pub fn Line.closes(self) -> Bool { self is :open_else_if(_) | :open_else | :close }
+
+pub fn Line.is_loop(self) -> Bool { self is :open_loop(_) | :open_while(_, _) }
+
+pub fn Line.label(self) -> Label? {
+  match self {
+    :open_loop(label) | :open_while(label, _) => label
+    :open_block(label) => label
+    else => none
+  }
+}
+
+pub fn Line.its_jump(self) -> Jump? {
+  if self is :jump(jump) | :jump_if(_, jump) { jump } else { none }
+}
+
+pub fn Jump.label(self) -> Label? {
+  match self {
+    :break_from(label) | :continue_at(label) => label
+  }
+}
+
 // Each loop of `nodes` must have one entry.
 pub fn arrange(nodes: [Node]) -> List<Line> {
   proved require flow.is_graph(nodes)
