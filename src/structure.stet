@@ -1,5 +1,7 @@
 // Gathers a flow graph into blocks, loops and choices. The result is a flat list of lines, built
 // from the last node to the first, so no depth of nesting can overflow the stack.
+import ./checking
+import ./control
 import ./flow { Node }
 import ./outline { Outline }
 
@@ -39,6 +41,13 @@ pub fn Line.label(self) -> Label? {
   }
 }
 
+pub fn Line.condition(self) -> Condition? {
+  match self {
+    :jump_if(test, _) | :open_if(test) | :open_else_if(test) | :open_while(_, test) => test
+    else => none
+  }
+}
+
 pub fn Line.its_jump(self) -> Jump? {
   if self is :jump(jump) | :jump_if(_, jump) { jump } else { none }
 }
@@ -52,11 +61,14 @@ pub fn Jump.label(self) -> Label? {
 // Each loop of `nodes` must have one entry.
 pub fn arrange(nodes: [Node]) -> List<Line> {
   proved require flow.is_graph(nodes)
+  claim control.follows_graph(result, nodes)
 
   plan = outline.plan(nodes)
   var builder = Builder { finished: List.filled(nodes.size, Code {}) }
   for node in reverse plan.order { builder.finished[node] = builder.code_of(nodes, plan, node) }
-  builder.take_code(flow.start).lines.into_list()
+  lines = builder.take_code(flow.start).lines.into_list()
+  if not checking.is_right(lines, nodes) { panic("the lines do what their graph does") }
+  lines
 }
 
 // `falls_through` is whether control can run off the end of the lines. `is_choice` is whether they
