@@ -29,9 +29,13 @@ spec fn is_target(lines: [Line], at: Int, label: Label?) -> Bool {
   lines.get(at) is some(line) and if label is none { line.is_loop() } else { line.label() == label }
 }
 
-// Each brace has its match, and each `else` follows an `if`.
+// Each brace has its match, each `else` follows an `if`, and each jump is inside its target.
 pub spec fn is_nested(lines: [Line]) -> Bool {
-  open_at(lines, lines.size).is_empty() and is_nested_before(lines, lines.size)
+  open_at(lines, lines.size).is_empty()
+    and is_nested_before(lines, lines.size)
+    and every at, line in lines {
+      if line.its_jump() is some(jump) { target_of(lines, at, jump.label()) is not none }
+    }
 }
 
 spec fn is_nested_before(lines: [Line], end: Int) -> Bool {

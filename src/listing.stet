@@ -1,4 +1,8 @@
 // Writes the structured lines as text, with each step's coordinates in the margin.
+part listing_claims
+
+import ./braces
+import ./control
 import ./entries
 import ./flow { Node }
 import ./structure { Condition, Jump, Label, Line }
@@ -9,18 +13,34 @@ const deepest_indent = 40
 
 pub fn write(take drawn: List<Node>) -> Text {
   proved require flow.is_graph(drawn)
+  claim is_listing_of(old drawn, result)
 
   nodes = entries.merge(drawn)
   lines = structure.arrange(nodes)
+  print(lines, nodes)
+}
+
+fn print(lines: [Line], nodes: [Node]) -> Text {
+  proved require control.follows_graph(lines, nodes)
+  claim is_print_of(lines, nodes, result)
+  claim never panics
+
   names = name_labels(lines)
+  prove every at, line in lines { is_printable(line, nodes, names) } by {
+    can_print(lines, nodes, names, at)
+  }
+
   margins = lines.map(line => margin_of(line, nodes))
-  margin_width = margins.map(margin => margin.char_count()).max() else 0
+  width: Size = margins.map(margin => margin.char_count()).max() else 0
 
   var text = "", depth = 0
   for index, line in lines {
+    invariant depth == braces.open_at(lines, index).size and depth <= index
+    invariant text == rows_before(lines, nodes, names, width, index)
+
     if line.closes() { depth -= 1 }
-    text.add(" ".repeat(margin_width - margins[index].char_count()))
-    text.add("{margins[index]}  {"  ".repeat(min(depth, deepest_indent))}")
+    text.add(margins[index].pad_start(width))
+    text.add(" ".repeat(2 + 2 * min(depth, deepest_indent)))
     text.add("{code_of(line, nodes, names)}\n")
     if line.opens() { depth += 1 }
   }
@@ -29,24 +49,29 @@ pub fn write(take drawn: List<Node>) -> Text {
 }
 
 fn margin_of(line: Line, nodes: [Node]) -> Text {
-  node = match line {
-    :statement(node) => node
-    :jump_if(test, _) | :open_if(test) | :open_else_if(test) | :open_while(_, test) => test.node
-    :jump(_) | :open_else | :open_loop(_) | :open_block(_) | :close => return ""
-  }
-
+  node = if line is :statement(node) { node } else { line.condition()?.node else return "" }
   step = nodes[node].step else return ""
   "{step}"
 }
 
 // Loops and blocks are numbered in the order that they begin.
 fn name_labels(lines: [Line]) -> Map<Label, Text> {
+  claim are_names_for(lines, result)
+
   var names = Map<Label, Text>(), loop_count = 0, block_count = 0
-  for line in lines {
-    if line is :open_loop(some(label)) | :open_while(some(label), _) {
+  for done, line in lines {
+    invariant 0 <= loop_count <= done and 0 <= block_count <= done
+    invariant are_names_for(lines[..done], names)
+    invariant every _, name in names {
+      (any number in 1..=loop_count { name == "loop{number}" })
+        or any number in 1..=block_count { name == "block{number}" }
+    }
+
+    label = line.label() else continue
+    if line.is_loop() {
       loop_count += 1
       names[label] = "loop{loop_count}"
-    } else if line is :open_block(label) {
+    } else {
       block_count += 1
       names[label] = "block{block_count}"
     }

@@ -11,6 +11,13 @@ pub data Translation { listing: Text, map: Text, warnings: List<Text> }
 pub fn translate(take program: Program) -> Translation {
   // This holds even if the drawn program would loop forever.
   claim terminates
+
+  // The listing does what the grid does, and has each step that does something once.
+  claim any drawn: List<flow.Node> {
+    flow.is_flow_of(tracing.follow(old program), drawn)
+      and listing.is_listing_of(drawn, result.listing)
+  }
+
   claim usage.is_map_of(tracing.follow(old program), result.map)
 
   traced = tracing.follow(program)
