@@ -19,6 +19,9 @@ pub type Nest {
   claim every found in @innermost {
     if found is some(index) { index < @loops.size }
   }
+  claim every node, is_entry in @is_entry {
+    if is_entry { @innermost[node] is not none }
+  }
   claim every found in @loops {
     every entry in found.entries { flow.start < entry < @innermost.size }
   }
@@ -37,14 +40,6 @@ pub fn find(nodes: [Node]) -> Nest {
   proved require flow.is_graph(nodes)
   claim result.innermost.size == nodes.size
   claim terminates
-  claim never panics except [
-    graph.Graph.add,
-    graph.Graph.end_node,
-    graph.Components.root_of,
-    graph.Graph.checked,
-    graph.Graph.strongly_connected_components,
-    graph.components_of,
-  ]
 
   var nest = Nest {
     loops: [],
@@ -138,6 +133,10 @@ fn Nest.add_loops(edit self, members: [Size], cycles: [Int?]) -> List<Size?> {
     if found is some(cycle) { 0 <= cycle < members.size }
   }
 
+  claim every position, node in members {
+    if result.get(position) is some(some(_)) { @innermost[node] is not none }
+  }
+
   claim @is_entry == old @is_entry and result.size == members.size
   claim every found in result {
     if found is some(index) { index < @loops.size }
@@ -167,6 +166,10 @@ fn Nest.add_entries(edit self, members: [Size], inner: graph.Graph, loop_at: [Si
   proved require every target in inner.targets { is_target(members, target) }
   proved require every found in loop_at {
     if found is some(index) { index < @loops.size }
+  }
+
+  proved require every position, node in members {
+    if loop_at[position] is not none { @innermost[node] is not none }
   }
 
   claim @innermost == old @innermost

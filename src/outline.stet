@@ -5,6 +5,7 @@
 // paths left a loop on the way, it's written after that loop. This extends Norman Ramsey's "Beyond
 // Relooper" (2022).
 import graph
+import ./assumption
 import ./flow { Node }
 import ./loops { Nest }
 
@@ -34,8 +35,22 @@ pub data Place {
 // `order` has the nodes by rank.
 pub data Outline { order: List<Size>, places: List<Place> }
 
+// The outline has a place for each of `count` nodes, and names no others.
+pub spec fn Outline.fits(self, count: Int) -> Bool {
+  @places.size == count
+    and (every node in @order { node < count })
+    and every place in @places { place.fits(count) }
+}
+
+spec fn Place.fits(self, count: Int) -> Bool {
+  (every node in @joins { node < count })
+    and (every node in @after_loop { node < count })
+    and if @within is some(top) { top < count }
+}
+
 pub fn plan(nodes: [Node]) -> Outline {
   proved require flow.is_graph(nodes)
+  claim result.fits(nodes.size)
 
   edges = flow.to_graph(nodes)
 
@@ -44,6 +59,8 @@ pub fn plan(nodes: [Node]) -> Outline {
   nest = loops.find(nodes)
   var outline = Outline { order, places: List.filled(nodes.size, Place {}) }
   for rank, node in order {
+    invariant outline.fits(nodes.size) and outline.order == order
+
     outline.places[node] = Place { rank, is_top: nest.is_entry[node] }
   }
 
@@ -62,11 +79,22 @@ pub fn Outline.is_inline(self, source: Size, target: Size) -> Bool {
 }
 
 fn Outline.assign_positions(edit self, nodes: [Node], nest: Nest, dominators: graph.Dominators) {
+  proved require flow.is_graph(nodes) and @fits(nodes.size)
+  proved require nest.innermost.size == nodes.size and dominators.tree.node_count == nodes.size
+  claim @fits(nodes.size)
+  claim never panics except [assumption.broken]
+
   is_join = @find_joins(nodes)
   var exits = List<List<Size>>.filled(nest.loops.size, [])
   for rank in 1..@order.size {
+    invariant @fits(nodes.size) and @order == old @order and exits.size == nest.loops.size
+    invariant every found in exits {
+      every node in found { node < nodes.size }
+    }
+
     node = @order[rank]
-    dominator = dominators.immediate_dominator(node) else panic("the start reaches every node")
+    dominator =
+      dominators.immediate_dominator(node) else assumption.broken("the start reaches every node")
     if outermost_loop_left(nest, dominator, node) is some(left) {
       exits[left].push(node)
     } else if is_join[node] {
@@ -77,8 +105,12 @@ fn Outline.assign_positions(edit self, nodes: [Node], nest: Nest, dominators: gr
 
   weights = dominated_counts(@order, dominators)
   for index, found in nest.loops {
-    [top] = found.entries else panic("entries.merge leaves each loop one entry")
+    invariant @fits(nodes.size)
+
+    [top] = found.entries else assumption.broken("each loop has been given one entry")
     for count, node in exits_to_move(exits[index], is_join, weights) {
+      invariant @fits(nodes.size)
+
       @places[node].position = if count == 0 { :first_after(top) } else { :later }
       @places[top].after_loop.push(node)
     }
@@ -86,9 +118,18 @@ fn Outline.assign_positions(edit self, nodes: [Node], nest: Nest, dominators: gr
 }
 
 fn Outline.find_joins(self, nodes: [Node]) -> List<Bool> {
+  proved require flow.is_graph(nodes) and @places.size == nodes.size
+  claim result.size == nodes.size
+  claim never panics
+
   var incoming = List.filled(nodes.size, 0)
   for source, node in nodes {
-    for target in node.next {
+    invariant incoming.size == nodes.size and every count in incoming { count <= 2 * source }
+
+    for outcome, target in node.next {
+      invariant incoming.size == nodes.size
+        and every count in incoming { count <= 2 * source + outcome }
+
       if not @is_backward(source, target) { incoming[target] += 1 }
     }
   }
@@ -98,11 +139,22 @@ fn Outline.find_joins(self, nodes: [Node]) -> List<Bool> {
 
 // The largest loop that has `dominator` in it, and not `node`.
 fn outermost_loop_left(nest: Nest, dominator: Size, node: Size) -> Size? {
+  proved require dominator < nest.innermost.size and node < nest.innermost.size
+  claim if result is some(index) { index < nest.loops.size }
+  claim never panics
+
   var shared_depth = nest.depth_of(node)
   if nest.is_entry[node] { shared_depth -= 1 }
 
   var left: Size? = none, around = nest.innermost[dominator]
-  for _ in shared_depth..nest.depth_of(dominator) {
+  for passed in 0..nest.depth_of(dominator) - shared_depth {
+    invariant if left is some(index) { index < nest.loops.size }
+    invariant if around is some(index) {
+      index < nest.loops.size and nest.loops[index].depth == nest.depth_of(dominator) - passed
+    } else {
+      passed == nest.depth_of(dominator)
+    }
+
     index = around else panic("a node is in as many loops as its depth")
     left = index
     around = nest.loops[index].parent
@@ -113,9 +165,14 @@ fn outermost_loop_left(nest: Nest, dominator: Size, node: Size) -> Size? {
 
 // How many nodes each node dominates, which is about how long its code will be.
 fn dominated_counts(order: [Size], dominators: graph.Dominators) -> List<Int> {
-  var counts = List.filled(order.size, 1)
+  proved require every node in order { node < dominators.tree.node_count }
+  claim result.size == dominators.tree.node_count
+
+  var counts = List.filled(dominators.tree.node_count, 1)
   for node in reverse order {
-    if dominators.immediate_dominator(node) is some(above) { counts[above] += counts[node] }
+    above = dominators.immediate_dominator(node) else continue
+    counts[above] =
+      counts[above].checked_add(counts[node]) else assumption.broken("the dominators form a tree")
   }
 
   counts
@@ -133,7 +190,13 @@ fn exits_to_move(exits: [Size], is_join: [Bool], weights: [Int]) -> List<Size> {
 // Works out `falls_to`, `breaks_to` and `within`. A node is first given the values that hold around
 // its code, by the node whose code it's part of, which has a lower rank.
 fn Outline.link_sequels(edit self, nodes: [Node]) {
+  proved require flow.is_graph(nodes) and @fits(nodes.size)
+  claim @fits(nodes.size)
+  claim never panics
+
   for rank in 0..@order.size {
+    invariant @fits(nodes.size) and @order == old @order
+
     node = @order[rank]
     var place = copy @places[node]
     place.falls_to = @chain(place.after_loop, place.falls_to, place.within)
@@ -145,6 +208,8 @@ fn Outline.link_sequels(edit self, nodes: [Node]) {
 
     place.falls_to = @chain(place.joins, place.falls_to, place.within)
     for next in nodes[node].next {
+      invariant @fits(nodes.size) and @order == old @order
+
       if @is_inline(node, next) { _ = @chain([next], place.falls_to, place.within) }
     }
 
@@ -154,6 +219,11 @@ fn Outline.link_sequels(edit self, nodes: [Node]) {
 
 // Has each of `sequence` fall to the next, and the last to `sequel`. Returns the node to begin at.
 fn Outline.chain(edit self, sequence: [Size], sequel: Size?, within: Size?) -> Size? {
+  proved require @fits(@places.size) and every node in sequence { node < @places.size }
+  proved require if within is some(top) { top < @places.size }
+  claim @fits(old @places.size) and @order == old @order
+  claim never panics
+
   var next = sequel
   for node in reverse sequence {
     @places[node].falls_to = next

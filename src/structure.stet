@@ -1,5 +1,6 @@
 // Gathers a flow graph into blocks, loops and choices. The result is a flat list of lines, built
 // from the last node to the first, so no depth of nesting can overflow the stack.
+import ./assumption
 import ./checking
 import ./control
 import ./flow { Node }
@@ -65,9 +66,17 @@ pub fn arrange(nodes: [Node]) -> List<Line> {
 
   plan = outline.plan(nodes)
   var builder = Builder { finished: List.filled(nodes.size, Code {}) }
-  for node in reverse plan.order { builder.finished[node] = builder.code_of(nodes, plan, node) }
+  for node in reverse plan.order {
+    invariant builder.finished.size == nodes.size
+
+    builder.finished[node] = builder.code_of(nodes, plan, node)
+  }
+
   lines = builder.take_code(flow.start).lines.into_list()
-  if not checking.is_right(lines, nodes) { panic("the lines do what their graph does") }
+  if not checking.is_right(lines, nodes) {
+    assumption.broken("its listing does what the grid does")
+  }
+
   lines
 }
 
@@ -106,10 +115,19 @@ fn Code.enclosed(take self, opening: Line, falls_through: Bool = true) -> Code {
 // labels that a jump uses, and `broken` the tops of the loops that a break leaves.
 type Builder { finished: List<Code>, named: Set<Label> = Set(), broken: Set<Size> = Set() }
 
-fn Builder.take_code(edit self, node: Size) -> Code { replace(edit @finished[node], Code {}) }
+fn Builder.take_code(edit self, node: Size) -> Code {
+  proved require node < @finished.size
+
+  replace(edit @finished[node], Code {})
+}
 
 // The code of a node, and of all the nodes that are written in it or after it.
 fn Builder.code_of(edit self, nodes: [Node], plan: Outline, node: Size) -> Code {
+  proved require flow.is_graph(nodes) and plan.fits(nodes.size)
+  proved require node < nodes.size and @finished.size == nodes.size
+  claim @finished.size == nodes.size
+  claim never panics
+
   place = plan.places[node]
   own = match nodes[node].next {
     [] => single(:statement(node), falls_through: false)
@@ -131,6 +149,9 @@ fn Builder.code_of(edit self, nodes: [Node], plan: Outline, node: Size) -> Code 
 // Puts the code of each of `later` after `code`, with a block around what comes before it if a jump
 // needs one.
 fn Builder.followed_by(edit self, take code: Code, later: [Size]) -> Code {
+  proved require every node in later { node < @finished.size }
+  claim @finished.size == old @finished.size
+
   for node in later {
     if @named.has(:of_block(node)) { code = code.enclosed(:open_block(:of_block(node))) }
     code = code.then(@take_code(node))
@@ -141,6 +162,8 @@ fn Builder.followed_by(edit self, take code: Code, later: [Size]) -> Code {
 
 // The plainest code that gets from `source` to `target`.
 fn Builder.edge(edit self, plan: Outline, source: Size, target: Size) -> Code {
+  proved require target < @finished.size
+
   if plan.is_inline(source, target) { return @take_code(target) }
   if plan.places[source].falls_to == target { return Code {} }
   single(:jump(@jump(plan, source, target)), falls_through: false)

@@ -1,4 +1,6 @@
 // The whole job, from a program to the text that's printed.
+import graph
+import ./assumption
 import ./flow
 import ./grid { Cell }
 import ./listing
@@ -12,6 +14,21 @@ pub fn translate(take program: Program) -> Translation {
   // This holds even if the drawn program would loop forever.
   claim terminates
 
+  // It can only crash if one of four assumptions is wrong, or inside the graph library.
+  claim never panics except [
+    assumption.broken,
+    graph.Graph.add,
+    graph.Graph.end_node,
+    graph.Graph.checked,
+    graph.Graph.reversed,
+    graph.Graph.strongly_connected_components,
+    graph.Components.root_of,
+    graph.components_of,
+    graph.Graph.dominators,
+    graph.add_counts,
+    graph.eval_min_semi,
+  ]
+
   // The listing does what the grid does, and has each step that does something once.
   claim any drawn: List<flow.Node> {
     flow.is_flow_of(tracing.follow(old program), drawn)
@@ -19,6 +36,7 @@ pub fn translate(take program: Program) -> Translation {
   }
 
   claim usage.is_map_of(tracing.follow(old program), result.map)
+  claim result.warnings.is_empty() != reaches_undefined(tracing.follow(old program))
 
   traced = tracing.follow(program)
   Translation {
@@ -28,10 +46,21 @@ pub fn translate(take program: Program) -> Translation {
   }
 }
 
+spec fn reaches_undefined(traced: Trace) -> Bool {
+  any step in traced.steps { traced.program.meaning_at(step) is :undefined }
+}
+
 // One warning for each cell, however many directions it's reached from.
 fn undefined_symbols(traced: Trace) -> List<Text> {
+  claim result.is_empty() != reaches_undefined(traced)
+  claim never panics
+
   var cells = Set<Cell>()
-  for step in traced.steps {
+  for done, step in traced.steps {
+    invariant every cell in cells { traced.program.grid.has(cell) }
+    invariant cells.is_empty()
+      != any earlier in traced.steps[..done] { traced.program.meaning_at(earlier) is :undefined }
+
     if traced.program.meaning_at(step) is :undefined { cells.add(step.cell) }
   }
 
