@@ -63,6 +63,11 @@ fn run(options: Options) -> u8 {
     last translate returned translated and io.printed() == "{translated.listing}\n{translated.map}"
   }
 
+  claim if succeeds and not options.show_legend {
+    last translate returned translated
+      and result == if translated.warnings.is_empty() { 0 } else { 1 }
+  }
+
   if options.show_legend {
     io.write_stdout(legend.default_text)
     return 0
