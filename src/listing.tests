@@ -1,3 +1,5 @@
+import random
+import ./checking
 import ./reader
 import ./samples { flow_of, program_of }
 import ./tracing
@@ -63,8 +65,10 @@ test "a loop with two entries picks one by a variable" {
 }
 
 // Follows the graph and its listing side by side, along every edge.
-fn check_listing(nodes: [Node]) {
-  listing = reader.read(write(nodes))
+fn check_listing(nodes: [Node]) { check_text(write(nodes), nodes) }
+
+fn check_text(text: Str, nodes: [Node]) {
+  listing = reader.read(text)
   expect listing.all_steps().sorted() == nodes[1..].map(node => node.text).sorted()
 
   var pending: List<(Size, Int)> = [(nodes[0].next[0], listing.first())], seen = Set<Size>()
@@ -78,6 +82,44 @@ fn check_listing(nodes: [Node]) {
 
 test "a listing does what a random graph does" (seed: u32) {
   for more in 0..10 { check_listing(samples.random_flow(seed *% 10 +% u32(more))) }
+}
+
+// The lines after one slip: a line is lost or moved, a jump is added, or a line says something
+// else.
+fn damaged(edit rng: random.Rng, take lines: List<Line>) -> List<Line> {
+  (at, other) = (rng.below(lines.size), rng.below(lines.size))
+  label = lines[other].label()
+  jump: Jump = if rng.chance(0.5) { :break_from(label) } else { :continue_at(label) }
+  match rng.below(4) {
+    0 => _ = lines.remove(at)
+    1 => lines.insert(other, lines.remove(at))
+    2 => lines.insert(at, :jump(jump))
+    else => lines[at] = match lines[at] {
+      :jump(_) => :jump(jump)
+      :jump_if(test, _) => :jump_if(test, jump)
+      :open_if(test) => :open_while(none, test)
+      :open_while(_, test) | :open_else_if(test) => :open_if(test)
+      :open_block(name) => :open_loop(name)
+      :open_loop(some(name)) => :open_block(name)
+      else => :jump(jump)
+    }
+  }
+
+  lines
+}
+
+// The proofs take control.stet's word for what lines mean. This would show if it were too lenient.
+test "damaged lines that pass the check still read as their graph" (seed: u32) {
+  drawn = samples.random_flow(seed)
+  nodes = entries.merge(drawn)
+  lines = structure.arrange(nodes)
+  var rng = random.new(seed)
+  for _ in 0..100 {
+    changed = damaged(edit rng, lines)
+    if changed != lines and checking.is_right(changed, nodes) {
+      check_text(print(changed, nodes), drawn)
+    }
+  }
 }
 
 // Checks each way to finish a graph whose nodes are numbered as they are first met, and returns how

@@ -88,6 +88,13 @@ test "an undefined symbol that's reached is reported once, and the rest is trans
   })
 }
 
+test "a wrong option is refused" with scenarios {
+  with_tool(() => {
+    result = run_command("--unknown", input: "@")
+    expect result.exit_code == 2 and result.stdout == ""
+  })
+}
+
 test "a reader that goes away is reported as lost output" with scenarios {
   with_tool(() => {
     write_file("a.grid", "1.@")
