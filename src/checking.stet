@@ -18,7 +18,6 @@ pub fn is_right(lines: [Line], nodes: [Node]) -> Bool {
 
   var points = List<Size?>.filled(nodes.size, none)
   for point in 0..2 * lines.size {
-    invariant points.size == nodes.size
     invariant every done in 0..point { control.follows_node(lines, nodes, done) }
     invariant every done in 0..point {
       if control.node_at(lines, done) is some(node) {
@@ -62,8 +61,6 @@ fn upcoming_nodes(lines: [Line], pairs: Braces) -> List<Size?> {
     invariant upcoming.size == 2 * lines.size and are_upcoming(lines, upcoming)
 
     for point in reverse 0..2 * lines.size {
-      invariant upcoming.size == 2 * lines.size and are_upcoming(lines, upcoming)
-
       if node_at(lines, point) is some(node) {
         proof control.comes_at_once(lines, point, node)
         upcoming[point] = node

@@ -111,8 +111,6 @@ proof fn within(lines: [Line], point: Int, node: Size, moves: Moves) {
 pub proof fn comes_at_once(lines: [Line], point: Int, node: Size) {
   require node_at(lines, point) == node
   claim comes_to(lines, point, node)
-
-  within(lines, point, node, Moves { count: 0 })
 }
 
 pub proof fn comes_by_way_of(lines: [Line], point: Int, via: Int, node: Size) {

@@ -19,25 +19,14 @@ pub fn merge(take nodes: List<Node>) -> List<Node> {
   drawn_count = nodes.size
   var detours = List<Detour?>.filled(drawn_count, none)
   for found in loops.find(nodes).loops {
-    invariant flow.is_graph(nodes) and drawn.is_prefix_of(nodes)
-    invariant every index in drawn_count..nodes.size { is_added(nodes[index]) }
-    invariant are_detours(nodes, drawn_count, detours)
-
     if found.entries.size <= 1 { continue }
-    spec before = nodes
     top = add_top(edit nodes, proof_only(drawn_count), found.entries)
-    proof picks_are_kept(before, nodes, drawn_count)
-    for index, entry in found.entries {
-      invariant are_detours(nodes, drawn_count, detours)
-
-      detours[entry] = Detour { top, number: index + 1 }
-    }
+    for index, entry in found.entries { detours[entry] = Detour { top, number: index + 1 } }
   }
 
   for source in 0..drawn_count {
-    invariant flow.is_graph(nodes) and is_merge_of(drawn, nodes)
-    invariant are_detours(nodes, drawn_count, detours)
-    invariant every later in source..drawn_count { nodes[later] == drawn[later] }
+    // The graph does the same after each edge that's rerouted.
+    invariant is_merge_of(drawn, nodes)
 
     for outcome in 0..nodes[source].next.size {
       invariant flow.is_graph(nodes) and is_merge_of(drawn, nodes)
@@ -69,14 +58,10 @@ fn add_top(edit nodes: List<Node>, drawn_count: ProofOnly<Size>, entries: [Size]
 
   var otherwise = entries[entries.size - 1]
   for index in reverse 0..entries.size - 1 {
-    invariant flow.is_graph(nodes) and flow.start < otherwise < nodes.size
-    invariant (old nodes).is_prefix_of(nodes)
-    invariant every added in old nodes.size..nodes.size { is_added(nodes[added]) }
     invariant every later in index..entries.size {
       picked(nodes, drawn_count, otherwise, later + 1) == entries[later]
     }
 
-    spec before = nodes
     number = index + 1
     nodes.push(Node {
       text: "entry = {number}",
@@ -84,7 +69,6 @@ fn add_top(edit nodes: List<Node>, drawn_count: ProofOnly<Size>, entries: [Size]
       entry: :tests(number),
     })
 
-    proof picks_are_kept(before, nodes, drawn_count)
     otherwise = nodes.size - 1
   }
 

@@ -168,11 +168,8 @@ fn Walk.node_from(edit self, traced: Trace, from: Size) -> Size {
   // If the walk met itself and no node, the pointer circles forever without doing anything.
   target = @node_at[position] else @add_idle_loop(traced.steps[position])
   prove are_steps(traced, @nodes)
-  prove are_edges_right(traced.program, @nodes)
-  prove has_each_step_once(traced, @nodes)
   spec known = @node_at
   for count, moved in passed {
-    invariant @node_at.size == known.size
     invariant every other, found in @node_at {
       found == if passed[..count].has(other) { target } else { known[other] }
     }

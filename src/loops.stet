@@ -50,9 +50,6 @@ pub fn find(nodes: [Node]) -> Nest {
   var members = List<Size>.filled_by(nodes.size, node => node)
   var positions = List<Size?>.filled(nodes.size, none)
   loop {
-    invariant nest.innermost.size == nodes.size and positions.size == nodes.size
-    invariant every node in members { node < nodes.size }
-    invariant every position in positions { position is none }
     decreases nest.is_entry.count(is_entry => not is_entry)
 
     inner = graph_among(nodes, members, nest.is_entry, edit positions)
@@ -86,7 +83,6 @@ fn graph_among(
     and every target in result.targets { is_target(members, target) }
 
   for position, node in members {
-    invariant positions.size == nodes.size
     invariant every other, found in positions {
       if found is some(at) { at < members.size and members[at] == other }
     }
@@ -95,28 +91,15 @@ fn graph_among(
   }
 
   var inner = graph.Graph.new()
-  for done, node in members {
-    invariant inner.node_count == done
-      and every target in inner.targets { is_target(members, target) }
-
+  for node in members {
     for next in nodes[node].next {
-      invariant inner.node_count == done
-        and every target in inner.targets { is_target(members, target) }
-
       if positions[next] is some(position) { inner.add(position) }
     }
 
     inner.end_node()
   }
 
-  for done, node in members {
-    invariant positions.size == nodes.size
-    invariant every other, found in positions {
-      if found is some(at) { done <= at < members.size and members[at] == other }
-    }
-
-    positions[node] = none
-  }
+  for node in members { positions[node] = none }
 
   inner
 }
@@ -183,9 +166,6 @@ fn Nest.add_entries(edit self, members: [Size], inner: graph.Graph, loop_at: [Si
       <= (old @is_entry).count(is_entry => not is_entry)
 
     for target in inner.successors(source) {
-      invariant @is_entry.count(is_entry => not is_entry) + Int(has_found)
-        <= (old @is_entry).count(is_entry => not is_entry)
-
       entered = loop_at[target] else continue
       node = members[target]
       if loop_at[source] == entered or @is_entry[node] { continue }

@@ -124,8 +124,6 @@ fn Outline.find_joins(self, nodes: [Node]) -> List<Bool> {
 
   var incoming = List.filled(nodes.size, 0)
   for source, node in nodes {
-    invariant incoming.size == nodes.size and every count in incoming { count <= 2 * source }
-
     for outcome, target in node.next {
       invariant incoming.size == nodes.size
         and every count in incoming { count <= 2 * source + outcome }
@@ -148,7 +146,6 @@ fn outermost_loop_left(nest: Nest, dominator: Size, node: Size) -> Size? {
 
   var left: Size? = none, around = nest.innermost[dominator]
   for passed in 0..nest.depth_of(dominator) - shared_depth {
-    invariant if left is some(index) { index < nest.loops.size }
     invariant if around is some(index) {
       index < nest.loops.size and nest.loops[index].depth == nest.depth_of(dominator) - passed
     } else {
@@ -208,8 +205,6 @@ fn Outline.link_sequels(edit self, nodes: [Node]) {
 
     place.falls_to = @chain(place.joins, place.falls_to, place.within)
     for next in nodes[node].next {
-      invariant @fits(nodes.size) and @order == old @order
-
       if @is_inline(node, next) { _ = @chain([next], place.falls_to, place.within) }
     }
 

@@ -66,11 +66,7 @@ pub fn arrange(nodes: [Node]) -> List<Line> {
 
   plan = outline.plan(nodes)
   var builder = Builder { finished: List.filled(nodes.size, Code {}) }
-  for node in reverse plan.order {
-    invariant builder.finished.size == nodes.size
-
-    builder.finished[node] = builder.code_of(nodes, plan, node)
-  }
+  for node in reverse plan.order { builder.finished[node] = builder.code_of(nodes, plan, node) }
 
   lines = builder.take_code(flow.start).lines.into_list()
   if not checking.is_right(lines, nodes) {

@@ -42,19 +42,16 @@ pub fn follow(take program: Program) -> Trace {
   var steps: List<Step> = [first_step()], positions = Map<Step, Size>(), done = 0
   positions[first_step()] = 0
   while done < steps.size {
-    invariant 0 <= done <= steps.size and steps.size > 0 and steps[0] == first_step()
+    // No step is there twice, none that follows a finished one is missing, and each can be reached.
     invariant is_indexed(steps, positions)
-    invariant is_followed(program, steps, done)
-    invariant is_reached_in_order(program, steps)
+      and is_followed(program, steps, done)
+      and is_reached_in_order(program, steps)
     decreases possible_steps(program.grid) - done
 
     proof steps_are_finite(program.grid, steps, positions)
     next_steps = program.next_steps(steps[done])
-    spec before = steps
     for count, next in next_steps {
-      invariant before.is_prefix_of(steps)
       invariant is_indexed(steps, positions)
-      invariant is_followed(program, steps, done)
       invariant is_reached_in_order(program, steps)
       invariant every added in next_steps[..count] { steps.has(added) }
 

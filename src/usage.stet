@@ -62,10 +62,6 @@ pub fn survey(traced: Trace) -> Usage {
   var visited = Set<Cell>(), skipped = Set<Cell>()
   for done, step in traced.steps {
     invariant every cell: Cell {
-      visited.has(cell) == any earlier in traced.steps[..done] { earlier.cell == cell }
-    }
-
-    invariant every cell: Cell {
       skipped.has(cell)
         == any earlier in traced.steps[..done] { traced.program.jumps_over(earlier, cell) }
     }
