@@ -7,6 +7,8 @@
   its own, and doesn't count it as unused.
 - **What if the pointer reaches a symbol that the legend lacks?** That path ends there. The rest is
   still translated, since a real run may never take that path, and the exit code is 1.
+- **What if a legend's words look like the listing's own,** as in `do break`? They're accepted, and
+  listed in backticks, since rule 1 would be broken if they were listed bare.
 
 ## Rules that must always hold
 1. The listing does what my grid does: the same actions in the same order, whichever way each test
@@ -25,8 +27,9 @@
 - A blank can't be given a meaning, and a symbol can't be defined twice.
 - A symbol that the legend lacks is fine in quoted text or where it's never reached.
 - Quoted text has no escapes. If it isn't closed, it runs around the grid to its own opening quote.
-- A legend's words get backticks if they begin with a backtick or with `if`, `else`, `while`, `loop`,
-  `break`, `continue`, `not`, `stop`, `fail:` or `do`, or if they have a brace or the word `entry`.
+- A legend's words get backticks if they begin with a backtick or with `if`, `else`, `while`,
+  `loop`, `break`, `continue`, `not`, `stop`, `fail:` or `do`, or if they have a brace or the word
+  `entry`.
 - A negated condition is in parentheses, unless it's one name of ASCII letters, digits and `_`.
 - An unused blank stays blank on the map, and isn't counted.
 - The grid is shown beside its map only if it has 36 columns or fewer.

@@ -73,22 +73,42 @@ Steps that only move the pointer have no line, and a quoted text is one line.
 
 ## What's proved, and what's tested
 
+The claims on `translate`, in src/translation.stet, are the place to start.
+
 Proved, for every grid and legend:
+- Arrows, turns, mirrors, skips and edges send the pointer where geometry says, and a test makes its
+  first move when its condition holds.
+- A symbol inside quotes never turns, tests or stops the pointer.
 - Tracing finds exactly the steps that can be reached, with both outcomes of every test, and finds
   each once.
-- The map leaves a cell unused exactly when no such step lands on it or jumps over it.
-- A symbol inside quotes never turns, tests or stops the pointer.
-- Parsing and translation never run forever, even if the drawn program would.
+- The flow graph that the listing is made from does what the grid does: the same actions, tests and
+  quoted texts in the same order, whichever way each test comes out. It has each step that does
+  something once, and no step that can't be reached. The variable `entry` changes none of that.
+- The map has `.` exactly where such a step lands, `~` where one only jumps over, and `X` on every
+  other symbol. Its count is the number of `X`s.
+- The listing and the map are what's printed. The exit code is then 1 if a path reaches an undefined
+  symbol, and otherwise 0.
+- Parsing and translation never run forever, even if the drawn program would. Parsing never crashes,
+  and translation can only do so in the ways below.
+
+Checked on every run:
+- That the listing's blocks, loops, choices and jumps follow the flow graph, and have each of its
+  steps once. The check is proved to accept no wrong listing, by the meaning that src/control.stet
+  gives to the lines. The code that arranges them isn't proved, so a bug there would be a crash.
+- Three assumptions of that code: the start reaches every step, each loop has been given one entry,
+  and the dominators form a tree. Stet's graph library also checks its own work in ten functions,
+  which `translate` lists.
 
 Only tested:
-- That the listing does what the grid does, and has each step that does something once. The tests
-  run the printed text beside a separate model of the language, along every path, for thousands of
-  grids, and beside every flow graph of up to five steps.
-- What the proofs build on: reading the grid and the legend, which way each arrow and mirror sends
-  the pointer, and which cell is next. Also the map's layout and its count.
-- That translation doesn't crash. Its inner assumptions are checked at run time, such as that each
-  round of the search for loops has fewer steps left.
+- That none of those checks ever fails, so "always finishes" isn't proved in full. The tests
+  translate thousands of random grids and legends, and every flow graph of up to five steps.
+- How each line is spelled: its keywords, its `not`, its label, and its coordinates and arrow. The
+  same tests run the printed text along every path, beside a separate model of the language.
+- Which of a legend's words get backticks. It's only proved that they never come out as `stop`,
+  `do nothing` or a jump, begin with `not `, `fail: ` or `}`, or end with `{`.
+- Reading the files and the legend, and looking up a cell's symbol and its meaning.
+- The map's ruler and the grid that's shown beside it, and the words of each warning and refusal.
 
-There's no limit on size but memory. A million cells in a line take about a second. Time grows with
-how deeply loops nest, so a random 1,000 by 1,000 tangle of tests and mirrors takes about a minute
-and 2 GB.
+The only limits on size are memory, which no proof covers, and the graph library's billion nodes or
+edges. A million cells in a line take about a second. Time grows with how deeply loops nest, so a
+random 1,000 by 1,000 tangle of tests and mirrors takes about a minute and 2 GB.
