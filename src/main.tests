@@ -52,6 +52,22 @@ test "a legend's words that look like the listing's own are in backticks" with s
   })
 }
 
+test "so are those that differ only in spacing or punctuation" with scenarios {
+  with_tool(() => {
+    words = each("stop\u{a0}", "\u{200b}stop", "break\u{a0}loop1", "break;", "entry:=2")
+    write_file("odd.legend", "a do {words}\n@ stop\n")
+    expect run_command("-l odd.legend", input: "a@").stdout.lines()[0] == "1:1 →  `{words}`"
+  })
+}
+
+test "a quoted text can't pass for the top of a loop" with scenarios {
+  with_tool(() => {
+    write_file("odd.legend", "\{ quote loop1: while\n@ stop\n")
+    expect run_command("-l odd.legend", input: "\{x \{@").stdout.lines()[0]
+      == "1:1 →  `loop1: while` \{x \{"
+  })
+}
+
 test "a legend that can't be read is refused" with scenarios {
   with_tool(() => {
     write_file("twice.legend", "@ stop\n@ skip\n")
