@@ -1,3 +1,7 @@
+import random
+import ./listing
+import ./samples
+
 test shown {
   "push 1"          => "push 1"
   "breakfast"       => "breakfast"
@@ -18,4 +22,42 @@ test negated {
   "pop = 0"     => "not (pop = 0)"
   "a||b"        => "not (a||b)"
   "`not ready`" => "not (`not ready`)"
+}
+
+const blanks: List<Text> = [" ", "\u{a0}", "\u{2009}", "\u{3000}", "\u{2800}", "\u{3164}"]
+const invisibles: List<Text> = ["\u{200b}", "\u{200d}", "\u{2060}", "\u{fe0f}", "\u{feff}"]
+
+fn pick(edit rng: random.Rng, texts: [Text]) -> Text { texts[rng.below(texts.size)] }
+
+// The same words to a reader, with other spaces, some that can't be seen, and some punctuation.
+fn disguised(edit rng: random.Rng, line: Str) -> Text {
+  tight = line.replace(" := ", ":=").replace(" = ", "=").replace(": ", ":")
+  var words = if rng.chance(0.2) { pick(edit rng, blanks) } else { "" }
+  for symbol in (if rng.chance(0.5) { line } else { tight[..] }).chars {
+    if rng.chance(0.05) { words.add(pick(edit rng, invisibles)) }
+    words.add(if symbol == ' ' { pick(edit rng, blanks) } else { "{symbol}" })
+  }
+
+  words + pick(edit rng, blanks + ["", ";", "()", "!", "."])
+}
+
+// The lines come from real listings, so a new kind of line is tried too.
+test "whatever a listing can say is in backticks, however it's disguised" (seed: u32) {
+  var rng = random.new(seed)
+  var own_lines: List<Text> = ["stop", "do nothing", "fail: undefined symbol x", "not a"]
+  for line in listing.write(samples.random_flow(seed)).lines() {
+    // A brace would give the line away, and a line of one short name is a node's.
+    code = line.replace("\{", "").replace("}", "").trim()
+    if code.size > 3 { own_lines.push(code) }
+  }
+
+  for line in own_lines {
+    words = disguised(edit rng, line)
+    expect shown(words) == "`{words}`"
+  }
+}
+
+test "words that only resemble the listing's are left bare" {
+  words = each("block door", "stop_watch", "if2", "doña", "notícia", "止 stop", "x\u{a0}y", "→")
+  expect shown(words) == words
 }
