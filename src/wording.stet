@@ -1,8 +1,9 @@
 // Keeps a legend's words apart from the listing's own, so that `do break` isn't read as a jump.
+import unicode
 
-// Whatever the listing itself says begins with one of these, or has a brace.
+// Whatever the listing itself says begins with one of these or a label, or has `entry` or a brace.
 const own_words: List<Text> = [
-  "if", "else", "while", "loop", "break", "continue", "not", "stop", "fail:", "do",
+  "if", "else", "while", "loop", "break", "continue", "not", "stop", "fail", "do",
 ]
 
 // The words as they are, or in backticks if they could be taken for the listing's own.
@@ -19,10 +20,33 @@ pub fn shown(words: Str) -> Text {
 }
 
 fn is_confusing(words: Str) -> Bool {
-  own_words.any(word => word == words.cut(' ').0)
-    or words.words().any(word => word == "entry")
+  names = names_in(words)
+  (names.first() is some(first) and is_own_word(first))
+    or names.any(name => name == "entry")
     or words.bytes.any(byte => byte is '{' | '}')
     or words.starts_with("`")
+    // The names cover this case too, but the claims on `shown` are proved from it.
+    or is_own_word(words.cut(' ').0.trim_suffix(":"))
+}
+
+fn is_own_word(name: Str) -> Bool {
+  stem = name.trim_end_chars(ascii_set("0123456789"))
+  if stem == name { own_words.any(word => word == name) } else { stem is "loop" | "block" }
+}
+
+// The runs of letters, digits and `_` that a reader sees. Any space or punctuation ends a run.
+fn names_in(words: Str) -> List<Text> {
+  var seen = ""
+  for symbol in words.chars {
+    is_letter = unicode.is_letter(symbol)
+    if not unicode.is_default_ignorable(symbol) {
+      seen.push_char(if is_letter or symbol is '0'..='9' | '_' { symbol } else { ' ' })
+    } else if is_letter {
+      seen.push(' ')  // Hangul's fillers count as letters, and are drawn as blanks.
+    }
+  }
+
+  seen.words().map(name => "{name}")
 }
 
 // Anything but a single name gets parentheses, or the `not` would seem to cover only its beginning.
