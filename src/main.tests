@@ -68,6 +68,14 @@ test "a quoted text can't pass for the top of a loop" with scenarios {
   })
 }
 
+test "a condition can't close the parenthesis of its not" with scenarios {
+  with_tool(() => {
+    write_file("odd.legend", "? test skip ahead top is ) or top is (\na do act\n@ stop\n")
+    expect run_command("-l odd.legend", input: "?a@").stdout.lines()[0]
+      == "1:1 →  if not (`top is ) or top is (`) \{"
+  })
+}
+
 test "a legend that can't be read is refused" with scenarios {
   with_tool(() => {
     write_file("twice.legend", "@ stop\n@ skip\n")
