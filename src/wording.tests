@@ -61,3 +61,23 @@ test "words that only resemble the listing's are left bare" {
   words = each("block door", "stop_watch", "if2", "doña", "notícia", "止 stop", "x\u{a0}y", "→")
   expect shown(words) == words
 }
+
+// Where the first parenthesis is closed. Those between backticks are only text.
+fn closing_parenthesis(text: Str) -> Int? {
+  var depth = 0, is_in_backticks = false
+  for at, byte in text.bytes {
+    if byte == '`' { is_in_backticks = not is_in_backticks }
+    if is_in_backticks or byte is not '(' | ')' { continue }
+    depth += if byte == '(' { 1 } else { -1 }
+    if depth == 0 { return at }
+  }
+
+  none
+}
+
+test "a not covers the whole of its condition" (seed: u32) {
+  var rng = random.new(seed), condition = "a "
+  for _ in 0..rng.between(1, 8) { condition.add(pick(edit rng, ["(", ")", "b", " or "])) }
+  line = negated(shown(condition))
+  expect closing_parenthesis(line) == line.size - 1
+}
