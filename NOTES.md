@@ -27,10 +27,10 @@
 - A blank can't be given a meaning, and a symbol can't be defined twice.
 - A symbol that the legend lacks is fine in quoted text or where it's never reached.
 - Quoted text has no escapes. If it isn't closed, it runs around the grid to its own opening quote.
-- A legend's words get backticks if they begin with a backtick, if they have a brace or the name
-  `entry`, or if their first name is `if`, `else`, `while`, `loop`, `break`, `continue`, `not`,
-  `stop`, `fail`, `do` or a label such as `loop1`. A name is a run of letters, digits and `_`, and
-  characters that can't be seen are ignored.
+- A legend's words get backticks if they begin with a backtick, if they have a brace, an unmatched
+  parenthesis or the name `entry`, or if their first name is `if`, `else`, `while`, `loop`, `break`,
+  `continue`, `not`, `stop`, `fail`, `do` or a label such as `loop1`. A name is a run of letters,
+  digits and `_`, and characters that can't be seen are ignored.
 - A negated condition is in parentheses, unless it's one name of ASCII letters, digits and `_`.
 - An unused blank stays blank on the map, and isn't counted.
 - The grid is shown beside its map only if it has 36 columns or fewer.

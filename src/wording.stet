@@ -25,6 +25,7 @@ fn is_confusing(words: Str) -> Bool {
     or names.any(name => name == "entry")
     or words.bytes.any(byte => byte is '{' | '}')
     or words.starts_with("`")
+    or has_stray_parenthesis(words)
     // The names cover this case too, but the claims on `shown` are proved from it.
     or is_own_word(words.cut(' ').0.trim_suffix(":"))
 }
@@ -47,6 +48,18 @@ fn names_in(words: Str) -> List<Text> {
   }
 
   seen.words().map(name => "{name}")
+}
+
+// Such a one would pair up with one of those that `negated` adds.
+fn has_stray_parenthesis(words: Str) -> Bool {
+  var depth = 0
+  for byte in words.bytes {
+    if byte == '(' { depth += 1 }
+    if byte == ')' { depth -= 1 }
+    if depth < 0 { return true }
+  }
+
+  depth > 0
 }
 
 // Anything but a single name gets parentheses, or the `not` would seem to cover only its beginning.

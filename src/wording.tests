@@ -15,6 +15,8 @@ test shown {
   "}"               => "`}`"
   "open \{"         => "`open \{`"
   "`stop`"          => "``stop``"
+  "(a) or (b)"      => "(a) or (b)"
+  "a) or (b"        => "`a) or (b`"
 }
 
 test negated {
