@@ -85,6 +85,14 @@ test "a legend that can't be read is refused" with scenarios {
   })
 }
 
+test "a legend whose lines end in CR alone is refused" with scenarios {
+  with_tool(() => {
+    write_file("old.legend", each("a do act\r@ stop\r", "// Mine\ra do act\r@ stop\r"))
+    expect run_command("-l old.legend", input: "a@")
+      == refusal("old.legend: line 1: a line has to end in LF or CR LF")
+  })
+}
+
 test "the listing comes first, and then the map" with scenarios {
   with_tool(() => {
     expected = """
