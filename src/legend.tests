@@ -53,3 +53,26 @@ expect parse(default_text).meaning_of('_') == :choice(:face(:east), :face(:west)
 test "any text is either read or refused" (text: Text) {
   _ = parse(text) catch _ { return }
 }
+
+// All that Unicode counts as the end of a line.
+const line_ends: List<Text> = [
+  "\n",
+  "\r\n",
+  "\r",
+  "\u{b}",
+  "\u{c}",
+  "\u{85}",
+  "\u{2028}",
+  "\u{2029}",
+]
+
+test "however a line ends, the next one is never lost" {
+  first = each("", "// a note", "a do act", "a quote say", "a test left right lucky", "a skip")
+  end = each(line_ends)
+  found = parse("{first}{end}@ stop") catch _ {
+    expect end is not "\n" | "\r\n"
+    return
+  }
+
+  expect found == parse("{first}\n@ stop")
+}
