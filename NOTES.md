@@ -22,7 +22,7 @@
 
 ## Other rules
 - A cell is one Unicode code point, however wide a terminal draws it. A byte-order mark is ignored,
-  and lines may end in CR LF.
+  and lines may end in CR LF. Any other line ending is refused, even in a legend's comment.
 - A grid with no cells is refused. Empty lines count as rows, even at the end.
 - A blank can't be given a meaning, and a symbol can't be defined twice.
 - A symbol that the legend lacks is fine in quoted text or where it's never reached.

@@ -16,6 +16,7 @@ pub const default_text: Str = embed "default.legend"
 
 pub table Mistake | message: Str {
   unprintable     | "a control character can't be in a legend"
+  line_end        | "a line has to end in LF or CR LF"
   long_symbol     | "a symbol is one character, with a space after it"
   repeated        | "this symbol is already defined"
   unknown_kind    | "expected go, mirror, skip, test, quote, do or stop"
@@ -38,15 +39,17 @@ pub fn parse(text: Str) -> Legend {
 
   var meanings = Map<Char, Meaning>()
   for index, line in text.lines() {
-    define(edit meanings, line.words().list()) catch mistake {
-      fail BadLine { number: index + 1, mistake }
-    }
+    define(edit meanings, line) catch mistake { fail BadLine { number: index + 1, mistake } }
   }
 
   Legend { meanings }
 }
 
-fn define(edit meanings: Map<Char, Meaning>, words: [Str]) {
+fn define(edit meanings: Map<Char, Meaning>, line: Str) {
+  // An editor may show what follows one of these as a line of its own, even after a comment.
+  if line.trim().chars.any(c => is_line_end(c)) { fail Mistake.line_end }
+
+  words = line.words().list()
   first = words.first() else return
   if first.starts_with("//") { return }
   if words.any(word => word.chars.any(c => c.is_unsafe_to_print())) { fail Mistake.unprintable }
@@ -55,6 +58,8 @@ fn define(edit meanings: Map<Char, Meaning>, words: [Str]) {
   if meanings.has(symbol) { fail Mistake.repeated }
   meanings[symbol] = parse_meaning(words[1..])
 }
+
+fn is_line_end(c: Char) -> Bool { c is '\n'..='\r' | '\u{85}' | '\u{2028}' | '\u{2029}' }
 
 fn parse_meaning(words: [Str]) -> Meaning {
   match words {
