@@ -35,3 +35,13 @@ expect_text err 'no such file or folder'
 
 expect_exit 0 --help
 expect_text out usage
+
+# Whatever is printed, a full disk is reported as lost output.
+if [ -w /dev/full ]; then
+  for argument in one.grid typo.grid --show-legend --help; do
+    code=0
+    "$PROGRAM" "$argument" > /dev/full 2> err || code=$?
+    [ "$code" = 3 ] || { echo "$argument: expected exit code 3, but got $code"; exit 1; }
+    expect_text err 'the output is incomplete'
+  done
+fi
