@@ -80,12 +80,24 @@ fn run(options: Options) -> u8 {
   if translated.warnings.is_empty() { 0 } else { exit_undefined_symbol }
 }
 
+fn report_lost_output(e: io.Error) -> u8 {
+  report(exit_lost_output, "the output is incomplete: {e.unquoted()}")
+}
+
+fn print_help(lines: [LogLine]) -> u8 {
+  io.write_stdout(lines.map(line => "{line}\n").join("")) catch e { return report_lost_output(e) }
+  0
+}
+
 fn main() -> u8 {
-  options = cli.read<Options>("untangle") catch e { return cli.report(e) }
+  options = cli.read<Options>("untangle", prints_help: false) catch e {
+    return if e.reason is :help { print_help(e.help) } else { cli.report(e) }
+  }
+
   run(options) catch failure {
     match failure {
       BadInput(bad) => report(exit_bad_input, bad.message)
-      io.Error(e) => report(exit_lost_output, "the output is incomplete: {e.unquoted()}")
+      io.Error(e) => report_lost_output(e)
     }
   }
 }
