@@ -35,3 +35,8 @@ awk 'BEGIN {
 }' | "$PROGRAM" > out
 [ "$(grep -c 'entry := ' out)" -gt 10000 ]
 [ -z "$(grep -oE '^ *[0-9]+:[0-9]+ [^ ]+' out | sort | uniq -d)" ]
+
+# One long row among many short ones is a small file, however large its rectangle is.
+{ printf @; repeat x 300000; repeat '\n' 300000; } > sparse.grid
+timeout 30 "$PROGRAM" sparse.grid > out
+expect_lines 1 'Map: 300,000 unused'
