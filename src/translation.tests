@@ -94,6 +94,20 @@ test "a random grid is translated as the model says" (seed: u32) {
   for more in 0..5 { check(random_drawing(seed *% 5 +% u32(more))) }
 }
 
+// These are too wide to be shown beside their maps, and their paths run past the ends of short
+// rows.
+test "a wide grid with short rows is translated as the model says" (seed: u32) {
+  var rng = random.new(seed), drawing = ""
+  symbols = "><^v/#_|?Ta\"     ".char_list()
+  for row in 0..rng.between(2, 8) {
+    length = if row == 0 { rng.between(35, 45) } else { rng.below(12) }
+    for _ in 0..length { drawing.push_char(symbols[rng.below(symbols.size)]) }
+    drawing.add("\n")
+  }
+
+  check(drawing)
+}
+
 const all_moves: List<Text> = [
   "north", "east", "south", "west", "left", "right", "back", "ahead", "skip",
 ]

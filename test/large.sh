@@ -36,7 +36,17 @@ awk 'BEGIN {
 [ "$(grep -c 'entry := ' out)" -gt 10000 ]
 [ -z "$(grep -oE '^ *[0-9]+:[0-9]+ [^ ]+' out | sort | uniq -d)" ]
 
-# One long row among many short ones is a small file, however large its rectangle is.
+# One long row among many short ones is a small file, however large its rectangle is. It's quick
+# whether the pointer stops at once, runs along the row, or goes down through the short ones and
+# over them.
+for first in @ 1 v '|' '"'; do
+  for short_row in '' ' x' '#'; do
+    { printf %s "$first"; repeat 1 300000; echo; repeat "$short_row\n" 300000; } > sparse.grid
+    timeout 30 "$PROGRAM" sparse.grid > out || { echo "'$first' over '$short_row': $?"; exit 1; }
+    expect_lines 1 'Map: '
+  done
+done
+
 { printf @; repeat x 300000; repeat '\n' 300000; } > sparse.grid
 timeout 30 "$PROGRAM" sparse.grid > out
 expect_lines 1 'Map: 300,000 unused'
