@@ -12,6 +12,7 @@ pub const blank: Char = ' '
 // Each row is kept as it was drawn, so it may be shorter than the width.
 pub type Grid { pub readonly rows: List<List<Char>>, pub readonly width: Size }
   where rows.size > 0, width > 0
+  claim every row in @rows { row.size <= @width }
 
 pub type Problem = empty | unprintable(Cell)
 
@@ -29,7 +30,6 @@ pub fn parse(text: Str) -> Grid {
   // Each line is a row, and the grid is exactly as wide as the longest.
   claim if succeeds {
     result.rows == text.lines().map(line => line.char_list())
-      and (every row in result.rows { row.size <= result.width })
       and any row in result.rows { row.size == result.width }
   }
 

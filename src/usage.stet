@@ -98,16 +98,41 @@ table mark(use: Use, is_blank: Bool) -> u8 {
   :unused  | true  => ' '
 }
 
-fn row_marks(usage: Usage, drawn: Grid, row: Size) -> Text {
-  require row < drawn.height()
-  claim result.size == drawn.width
-  claim every column in 0..drawn.width {
+// How many of each row's marks to draw. The rest are blanks at the end of a line, and a few long
+// rows among many short ones would have too many of those to visit.
+fn row_ends(usage: Usage, drawn: Grid) -> List<Size> {
+  proved require every cell: Cell { usage.use_of(cell) == :unused or drawn.has(cell) }
+  claim result.size == drawn.height()
+  claim every end in result {
+    end <= drawn.width and (end == drawn.width or drawn.width > widest_grid_shown)
+  }
+
+  claim every cell: Cell {
+    if drawn.has(cell) and cell.column >= result[cell.row] {
+      usage.use_of(cell) == :unused and drawn.symbol_at(cell) == blank
+    }
+  }
+
+  is_shown = drawn.width <= widest_grid_shown
+  var ends: List<Size> =
+    drawn.rows.map(symbols => if is_shown { drawn.width } else { symbols.size })
+  for cell in usage.visited.union(usage.skipped) {
+    ends[cell.row] = max(ends[cell.row], cell.column + 1)
+  }
+
+  ends
+}
+
+fn row_marks(usage: Usage, drawn: Grid, row: Size, end: Size) -> Text {
+  require row < drawn.height(), end <= drawn.width
+  claim result.size == end
+  claim every column in 0..end {
     result[column]
       == mark(usage.use_of(Cell { row, column }), drawn.symbol_at(Cell { row, column }) == blank)
   }
 
   var marks = ""
-  for column in 0..drawn.width {
+  for column in 0..end {
     cell = Cell { row, column }
     marks.push(mark(usage.use_of(cell), drawn.symbol_at(cell) == blank))
   }
@@ -121,13 +146,19 @@ pub fn draw_map(traced: Trace) -> Text {
 
   drawn = traced.program.grid
   usage = survey(traced)
+  ends = row_ends(usage, drawn)
   var lines = "", unused_count = 0
   for row in 0..drawn.height() {
     invariant lines == lines_above(traced, row) and unused_count == unused_above(traced, row)
     invariant 0 <= unused_count <= lines.size
 
-    marks = row_marks(usage, drawn, row)
-    prove marks == marks_for(traced, row)
+    marks = row_marks(usage, drawn, row, ends[row])
+    prove every column in 0..drawn.width {
+      mark_for(traced, Cell { row, column })
+        == if column < marks.size { marks[column] } else { ' ' }
+    }
+
+    prove marks + repeated_byte(' ', drawn.width - marks.size) == marks_for(traced, row)
     line = "{"{row + 1}".pad_start(margin_width(drawn))} {marks}{shown_beside(drawn, row)}"
     lines.add("{line.trim_end_chars(" ")}\n")
     unused_count += marks.bytes.count(mark => mark == 'X')
