@@ -27,6 +27,11 @@ pub fn parse(text: Str) -> Grid {
   claim terminates
   claim never panics
 
+  // Text is refused just if it has no cells, or has a control character.
+  claim fails
+    == (text.lines().all(line => line.char_list().is_empty())
+      or text.lines().any(line => line.char_list().any(symbol => symbol.is_unsafe_to_print())))
+
   // Each line is a row, and the grid is exactly as wide as the longest.
   claim if succeeds {
     result.rows == text.lines().map(line => line.char_list())

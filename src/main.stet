@@ -90,6 +90,12 @@ fn print_help(lines: [LogLine]) -> u8 {
 }
 
 fn main() -> u8 {
+  // The exit code is the one that `run` chose, and a run that failed never passes for one that
+  // didn't.
+  claim if run called {
+    if last run returned code { result == code } else { result is 2 | 3 }
+  }
+
   options = cli.read<Options>("untangle", prints_help: false) catch e {
     return if e.reason is :help { print_help(e.help) } else { cli.report(e) }
   }
