@@ -8,7 +8,13 @@
 - **What if the pointer reaches a symbol that the legend lacks?** That path ends there. The rest is
   still translated, since a real run may never take that path, and the exit code is 1.
 - **What if a legend's words look like the listing's own,** as in `do break`? They're accepted, and
-  listed in backticks, since rule 1 would be broken if they were listed bare.
+  listed in backticks, since rule 1 would be broken if they were listed bare. Words that only
+  look alike, such as `stop` spelled with a Cyrillic `о`, are still listed bare.
+- **Do loops that nest thousands deep have to be quick?** They finish, in a time that grows with the
+  square of the depth: 40,000 cells of `?_` take about 50 seconds. A faster way to find loops would
+  mean rewriting src/loops.stet, and could change the listing of loops with several entries.
+- **Should a no-break space in a grid be a blank?** It's a symbol like any other, so if it's reached,
+  the warning names a character that can't be seen. It could be a blank, or be refused like a tab.
 
 ## Rules that must always hold
 1. The listing does what my grid does: the same actions in the same order, whichever way each test

@@ -87,7 +87,8 @@ Proved, for every grid and legend:
 - The map has `.` exactly where such a step lands, `~` where one only jumps over, and `X` on every
   other symbol. Its count is the number of `X`s.
 - The listing and the map are what's printed. The exit code is then 1 if a path reaches an undefined
-  symbol, and otherwise 0.
+  symbol, and otherwise 0. If the input is refused or the listing is lost, it's neither.
+- A grid's text is refused just if it has no cells, or has a tab or a control character.
 - Parsing and translation never run forever, even if the drawn program would. Parsing never crashes,
   and translation can only do so in the ways below.
 
@@ -107,8 +108,10 @@ Only tested:
 - Which of a legend's words get backticks. It's only proved that they never come out as `stop`,
   `do nothing` or a jump, begin with `not `, `fail: ` or `}`, or end with `{`.
 - Reading the files and the legend, and looking up a cell's symbol and its meaning.
+- That the pointer starts at the top left, heading east. The claims share that step with the code.
 - The map's ruler and the grid that's shown beside it, and the words of each warning and refusal.
 
 The only limits on size are memory, which no proof covers, and the graph library's billion nodes or
-edges. A million cells in a line take about a second. Time grows with how deeply loops nest, so a
-random 1,000 by 1,000 tangle of tests and mirrors takes about a minute and 2 GB.
+edges. A million cells in a line take about a second. But time grows with the number of steps times
+how deeply loops nest. A row of 10,000 `_` takes 5 seconds, and one twice as long four times that. A
+random 1,000 by 1,000 tangle of tests and mirrors takes one or two minutes and 2 GB.
