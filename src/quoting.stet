@@ -41,7 +41,6 @@ pub fn text_after(program: Program, opening: Step) -> List<Char> {
     symbol = program.grid.symbol_at(step.cell)
     symbols.push(symbol)
     spec route = Route { steps: route.steps + [step] }
-    prove spells(program, opening, route, symbols)
     if symbol == quote { return symbols }
     step = program.next_steps(step)[0]
   }
