@@ -87,7 +87,8 @@ Proved, for every grid and legend:
 - The map has `.` exactly where such a step lands, `~` where one only jumps over, and `X` on every
   other symbol. Its count is the number of `X`s.
 - The listing and the map are what's printed. The exit code is then 1 if a path reaches an undefined
-  symbol, and otherwise 0. If the input is refused or the listing is lost, it's neither.
+  symbol, and otherwise 0. If the grid or the legend is refused, or the listing is lost,
+  it's neither.
 - A grid's text is refused just if it has no cells, or has a tab or a control character.
 - Parsing and translation never run forever, even if the drawn program would. Parsing never crashes,
   and translation can only do so in the ways below.
@@ -113,5 +114,6 @@ Only tested:
 
 The only limits on size are memory, which no proof covers, and the graph library's billion nodes or
 edges. A million cells in a line take about a second. But time grows with the number of steps times
-how deeply loops nest. A row of 10,000 `_` takes 5 seconds, and one twice as long four times that. A
-random 1,000 by 1,000 tangle of tests and mirrors takes one or two minutes and 2 GB.
+how deeply loops nest. A row of 10,000 `_` between a `>` and an `@` takes 5 seconds, and one twice as
+long takes four times that. A random 1,000 by 1,000 tangle of tests and mirrors takes one or two
+minutes and 2 GB.
