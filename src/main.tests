@@ -150,3 +150,61 @@ test "the examples" with scenarios {
       == CommandResult { stdout: robot_listing }
   })
 }
+
+test "an example that's pasted with no-break spaces is translated as before" with scenarios {
+  with_tool(() => {
+    pasted = countdown_grid.replace(" ", "\u{a0}")
+
+    // Only the grid that's shown beside the map is different.
+    var expected: Text = countdown_listing
+    for row in countdown_grid.lines() {
+      expected = expected.replace("{row}\n", "{row.replace(" ", "\u{a0}")}\n")
+    }
+
+    expect run_command("", input: pasted) == CommandResult { stdout: expected }
+  })
+}
+
+test "any kind of blank takes one cell, and is printed as it was drawn" with scenarios {
+  with_tool(() => {
+    drawing = "\"a\u{a0}b\"\u{3000}#\u{2009},@\u{a0}9\n"
+    expected = """
+       1:1 →  push "a\u{a0}b"
+       1:9 →  print character
+      1:10 →  stop
+
+      Map: 1 unused symbol  (X unused, . used, ~ only skipped)
+        123456789012
+      1 .......~.. X   {drawing}
+      """
+    expect run_command("", input: drawing) == CommandResult { stdout: expected }
+    expect run_command("", input: "@\u{a0}").stdout.ends_with("\n1 .    @\u{a0}\n")
+  })
+}
+
+test "any kind of blank separates a legend's words" with scenarios {
+  with_tool(() => {
+    write_file(
+      "my.legend",
+      "\u{a0}// Pasted\na\u{a0} do\u{a0}step\u{3000}\u{a0}forward\u{a0}\n\u{a0}\n@\u{a0}stop\n",
+    )
+    expected = """
+      1:1 →  step forward
+      1:2 →  stop
+
+      Map: 0 unused symbols  (X unused, . used, ~ only skipped)
+        12
+      1 ..   a@
+
+      """
+    expect run_command("-l my.legend", input: "a@\n") == CommandResult { stdout: expected }
+  })
+}
+
+test "a no-break space can't be given a meaning" with scenarios {
+  with_tool(() => {
+    write_file("my.legend", "@ stop\n\u{a0} go back\n")
+    expect run_command("-l my.legend", input: "\u{a0}@\n")
+      == refusal("my.legend: line 2: a symbol is one character, with a space after it")
+  })
+}
