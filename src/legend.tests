@@ -1,3 +1,7 @@
+import random
+import ./model
+import ./samples
+
 fn meaning(definition: Str) -> Meaning { parse("é {definition}").meaning_of('é') }
 
 test "each kind of meaning" {
@@ -20,6 +24,48 @@ test "a blank does nothing, and other symbols have to be defined" {
   expect parse("").meaning_of(' ') == :go(:ahead)
   expect parse("// a stop\r\n\r\n/ stop\r\n").meaning_of('a') == :undefined
   expect parse("// a stop\r\n\r\n/ stop\r\n").meaning_of('/') == :stop
+}
+
+test "the space separators are blanks, and no other character is" {
+  empty = parse("")
+  every_char = List.filled_by(0x110000, code => Char.of(u32(code))).filter_map(symbol => symbol)
+  expect every_char.filter(symbol => empty.meaning_of(symbol) != :undefined) == model.blanks
+}
+
+fn outcome_of(text: Str) -> (Legend?, BadLine?) {
+  (parse(text) catch line { return (none, line) }, none)
+}
+
+// Good lines and bad ones, with spaces and other white space before, between and after their words.
+fn random_line(edit rng: random.Rng) -> Text {
+  lines = [
+    "",
+    "// a note",
+    "a do ring the bell",
+    "b test left right x > 0",
+    "c quote say",
+    "d mirror /",
+    "@ stop",
+    "go back",
+    "do x",
+    "ef skip",
+    "g skip 2",
+    "h do",
+  ]
+  gaps = ["", " ", "  ", " \t ", " \r ", " \u{c} "]
+  words = lines[rng.below(lines.size)].replace(" ", gaps[rng.between(1, 3)])
+  "{gaps[rng.below(gaps.size)]}{words}{gaps[rng.below(gaps.size)]}\n"
+}
+
+test "a legend reads the same with any kind of blank for its spaces" (seed: u32) {
+  var rng = random.new(seed), text = ""
+  for _ in 0..rng.between(1, 4) { text.add(random_line(edit rng)) }
+  expect outcome_of(samples.with_any_blanks(edit rng, text)) == outcome_of(text)
+}
+
+test "a character that only looks like a blank is a symbol, or part of a word" {
+  symbol = each("\u{180e}\u{200b}\u{2060}\u{2800}\u{3164}\u{feff}".char_list())
+  expect parse("@ stop\n{symbol} do a{symbol}b").meaning_of(symbol) == :action("a{symbol}b")
 }
 
 test "a mistake is reported with its line" {

@@ -25,6 +25,12 @@ pub const legend_text = """
   a do act
   """
 
+// Unicode's space separators.
+pub const blanks: List<Char> = [
+  ' ', '\u{a0}', '\u{1680}', '\u{2000}', '\u{2001}', '\u{2002}', '\u{2003}', '\u{2004}', '\u{2005}',
+  '\u{2006}', '\u{2007}', '\u{2008}', '\u{2009}', '\u{200a}', '\u{202f}', '\u{205f}', '\u{3000}',
+]
+
 pub data Pointer { x: Int = 0, y: Int = 0, dx: Int = 1, dy: Int = 0, quote: Char? = none }
 
 // `definitions` has the words after each symbol of the legend.
@@ -38,7 +44,7 @@ pub fn of(drawing: Str, legend: Str) -> Model {
     definitions[line.char_list()[0]] = line.words().list()[1..].map(word => "{word}")
   }
 
-  definitions[' '] = ["go", "ahead"]
+  for blank in blanks { definitions[blank] = ["go", "ahead"] }
   Model { rows: drawing.lines().map(line => line.pad_end(width).char_list()), definitions }
 }
 
@@ -136,7 +142,7 @@ fn Model.quoted_after(self, opening: Pointer) -> Text {
 
 // The rows of marks that a map should have.
 pub fn Model.marks(self) -> List<List<Char>> {
-  var marks = @rows.map(row => row.map(symbol => if symbol == ' ' { Char(' ') } else { 'X' }))
+  var marks = @rows.map(row => row.map(symbol => if blanks.has(symbol) { Char(' ') } else { 'X' }))
   steps = @reachable()
   for at in steps {
     over = @forward(at)

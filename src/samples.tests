@@ -3,11 +3,24 @@ import random
 import ./flow { Node }
 import ./grid
 import ./legend
+import ./model
 import ./pointer { Program }
 
 // The default legend, with a second kind of quote.
 pub fn program_of(drawing: Str) -> Program {
   Program { grid: grid.parse(drawing), legend: legend.parse(legend.default_text + "' quote say") }
+}
+
+// The text with a blank of any kind for each of its spaces.
+pub fn with_any_blanks(edit rng: random.Rng, text: Str) -> Text {
+  var swapped = ""
+  for symbol in text.chars {
+    swapped.push_char(
+      if symbol == ' ' { model.blanks[rng.below(model.blanks.size)] } else { symbol }
+    )
+  }
+
+  swapped
 }
 
 // A flow graph with these successors for each node, whose nodes are named a, b, c and so on after

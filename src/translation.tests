@@ -3,11 +3,16 @@ import ./legend
 import ./model { Model, Pointer }
 import ./reader { Reader }
 import ./grid
+import ./samples
+
+fn translation_of(drawing: Str, legend_text: Str = model.legend_text) -> Translation {
+  translate(Program { grid: grid.parse(drawing), legend: legend.parse(legend_text) })
+}
 
 // Compares all that's printed for a drawing with what the model says.
 fn check(drawing: Str, legend_text: Str = model.legend_text) {
   expected = model.of(drawing, legend_text)
-  actual = translate(Program { grid: grid.parse(drawing), legend: legend.parse(legend_text) })
+  actual = translation_of(drawing, legend_text)
   printed = reader.read(actual.listing)
 
   check_steps(expected, printed)
@@ -106,6 +111,25 @@ test "a wide grid with short rows is translated as the model says" (seed: u32) {
   }
 
   check(drawing)
+  check(samples.with_any_blanks(edit rng, drawing))
+}
+
+// The lines of the text, with an ordinary space for each blank, and none at their ends.
+fn plain_lines(text: Str) -> List<Text> {
+  plain =
+    Text.from_chars(text.char_list().map(c => if model.blanks.has(c) { Char(' ') } else { c }))
+  plain.lines().map(line => "{line.trim_end()}")
+}
+
+test "swapping a grid's blanks changes nothing but how they're printed" (seed: u32) {
+  var rng = random.new(seed)
+  drawing = random_drawing(seed)
+  swapped = samples.with_any_blanks(edit rng, drawing)
+  (before, after) = (translation_of(drawing), translation_of(swapped))
+  expect plain_lines(after.listing) == before.listing.lines().map(line => "{line}")
+  expect plain_lines(after.map) == before.map.lines().map(line => "{line}")
+  expect after.warnings == before.warnings
+  check(swapped)
 }
 
 const all_moves: List<Text> = [
