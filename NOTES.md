@@ -1,8 +1,7 @@
 # Notes
 
 ## Open questions
-- **Should a no-break space in a grid be a blank?** It's a symbol like any other, so if it's reached,
-  the warning names a character that can't be seen. It could be a blank, or be refused like a tab.
+None.
 
 ## Rules that must always hold
 1. The listing does what my grid does: the same actions in the same order, whichever way each test
@@ -13,11 +12,14 @@
    steps, and no step is listed twice.
 5. A symbol inside quotes is only text. It never turns, tests or stops.
 6. Translation always finishes, even if my program would loop forever.
+7. Swapping one kind of blank for another in a grid never changes the paths, the map's marks and
+   count, or the exit code.
 
 ## Other rules
 - A cell is one Unicode code point, however wide a terminal draws it. A byte-order mark is ignored,
   and lines may end in CR LF. Any other line ending is refused, even in a legend's comment.
 - A grid with no cells is refused. Empty lines count as rows, even at the end.
+- In quoted text, and in the grid that's shown beside the map, a blank is printed as it was drawn.
 - A blank can't be given a meaning, and a symbol can't be defined twice.
 - A symbol that the legend lacks is fine in quoted text or where it's never reached. Elsewhere it
   ends its path, and the other paths are still translated.

@@ -42,6 +42,9 @@ is still printed), 2 if the input or an option is wrong, and 3 if output was los
 A grid is UTF-8 text, with one character to a cell and no tabs. Short rows are filled with blanks,
 which do nothing. The pointer starts at the top left, heading east, and opposite edges are joined.
 
+A blank is any of Unicode's space separators (category Zs), such as the no-break space in pasted
+text. It takes one cell in a grid, and in a legend it counts as an ordinary space.
+
 A legend has a line for each symbol, such as `> go east`, and `//` begins a comment line.
 `--show-legend` prints the built-in one, which is like Befunge's. Yours replaces it whole.
 
@@ -109,6 +112,7 @@ Only tested:
 - Which of a legend's words get backticks. It's only proved that they never come out as `stop`,
   `do nothing` or a jump, begin with `not `, `fail: ` or `}`, or end with `{`.
 - Reading the files and the legend, and looking up a cell's symbol and its meaning.
+- Which characters are blanks. The claims share that with the code, and a test tries every character.
 - That the pointer starts at the top left, heading east. The claims share that step with the code.
 - The map's ruler and the grid that's shown beside it, and the words of each warning and refusal.
 

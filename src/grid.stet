@@ -1,4 +1,5 @@
 // The drawn program: a rectangle of symbols, one to a cell.
+import unicode
 
 // Rows and columns count from 0 here, and from 1 wherever they are shown.
 pub data Cell { row: Size, column: Size }
@@ -7,7 +8,8 @@ pub Cell is Shown {
   fn text(self) -> Text { "{@row + 1}:{@column + 1}" }
 }
 
-pub const blank: Char = ' '
+// Pasted text often has other spaces than the ordinary one, and they all mean the same.
+pub fn is_blank(symbol: Char) -> Bool { unicode.category(symbol) is :space_separator }
 
 // Each row is kept as it was drawn, so it may be shorter than the width.
 pub type Grid { pub readonly rows: List<List<Char>>, pub readonly width: Size }
@@ -61,5 +63,5 @@ pub fn Grid.has(self, cell: Cell) -> Bool { cell.row < @height() and cell.column
 pub fn Grid.symbol_at(self, cell: Cell) -> Char {
   require @has(cell)
 
-  @rows[cell.row].get(cell.column) else blank
+  @rows[cell.row].get(cell.column) else ' '
 }

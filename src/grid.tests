@@ -2,8 +2,8 @@ test "short rows are filled with blanks" {
   grid = parse("ab\r\n\ncdé\n")
   expect grid.width == 3 and grid.height() == 3
   expect grid.symbol_at(Cell { row: 0, column: 1 }) == 'b'
-  expect grid.symbol_at(Cell { row: 0, column: 2 }) == blank
-  expect grid.symbol_at(Cell { row: 1, column: 0 }) == blank
+  expect grid.symbol_at(Cell { row: 0, column: 2 }) == ' '
+  expect grid.symbol_at(Cell { row: 1, column: 0 }) == ' '
   expect grid.symbol_at(Cell { row: 2, column: 2 }) == 'é'
 }
 

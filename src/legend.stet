@@ -29,7 +29,7 @@ pub table Mistake | message: Str {
 pub data BadLine { number: Int, mistake: Mistake }
 
 pub fn Legend.meaning_of(self, symbol: Char) -> Meaning {
-  if symbol == grid.blank { return :go(:ahead) }
+  if grid.is_blank(symbol) { return :go(:ahead) }
   @meanings.get(symbol) else :undefined
 }
 
@@ -39,10 +39,16 @@ pub fn parse(text: Str) -> Legend {
 
   var meanings = Map<Char, Meaning>()
   for index, line in text.lines() {
-    define(edit meanings, line) catch mistake { fail BadLine { number: index + 1, mistake } }
+    define(edit meanings, with_plain_spaces(line)) catch mistake {
+      fail BadLine { number: index + 1, mistake }
+    }
   }
 
   Legend { meanings }
+}
+
+fn with_plain_spaces(line: Str) -> Text {
+  Text.from_chars(line.char_list().map(c => if grid.is_blank(c) { Char(' ') } else { c }))
 }
 
 fn define(edit meanings: Map<Char, Meaning>, line: Str) {

@@ -56,7 +56,8 @@ test "so are those that differ only in spacing or punctuation" with scenarios {
   with_tool(() => {
     words = each("stop\u{a0}", "\u{200b}stop", "break\u{a0}loop1", "break;", "entry:=2")
     write_file("odd.legend", "a do {words}\n@ stop\n")
-    expect run_command("-l odd.legend", input: "a@").stdout.lines()[0] == "1:1 →  `{words}`"
+    listed = words.replace("\u{a0}", " ").trim()
+    expect run_command("-l odd.legend", input: "a@").stdout.lines()[0] == "1:1 →  `{listed}`"
   })
 }
 

@@ -1,5 +1,5 @@
 // Which cells a trace uses, and the map that shows them.
-import ./grid { Cell, Grid, blank }
+import ./grid { Cell, Grid, is_blank }
 import ./pointer { Step }
 import ./tracing { Trace }
 
@@ -15,7 +15,7 @@ pub spec fn mark_for(traced: Trace, cell: Cell) -> u8 {
   drawn = traced.program.grid
   if any step in traced.steps { step.cell == cell } { return '.' }
   if any step in traced.steps { traced.program.jumps_over(step, cell) } { return '~' }
-  if drawn.has(cell) and drawn.symbol_at(cell) != blank { 'X' } else { ' ' }
+  if drawn.has(cell) and not is_blank(drawn.symbol_at(cell)) { 'X' } else { ' ' }
 }
 
 spec fn marks_for(traced: Trace, row: Size) -> [u8] {
@@ -109,7 +109,7 @@ fn row_ends(usage: Usage, drawn: Grid) -> List<Size> {
 
   claim every cell: Cell {
     if drawn.has(cell) and cell.column >= result[cell.row] {
-      usage.use_of(cell) == :unused and drawn.symbol_at(cell) == blank
+      usage.use_of(cell) == :unused and is_blank(drawn.symbol_at(cell))
     }
   }
 
@@ -128,13 +128,13 @@ fn row_marks(usage: Usage, drawn: Grid, row: Size, end: Size) -> Text {
   claim result.size == end
   claim every column in 0..end {
     result[column]
-      == mark(usage.use_of(Cell { row, column }), drawn.symbol_at(Cell { row, column }) == blank)
+      == mark(usage.use_of(Cell { row, column }), is_blank(drawn.symbol_at(Cell { row, column })))
   }
 
   var marks = ""
   for column in 0..end {
     cell = Cell { row, column }
-    marks.push(mark(usage.use_of(cell), drawn.symbol_at(cell) == blank))
+    marks.push(mark(usage.use_of(cell), is_blank(drawn.symbol_at(cell))))
   }
 
   marks
