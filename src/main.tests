@@ -115,9 +115,29 @@ test "an undefined symbol that's reached is reported once, and the rest is trans
   with_tool(() => {
     result = run_command("", input: "_1é2\nnever reached")
     expect result.exit_code == 1
-    expect result.stderr == "untangle: 1:3: the legend doesn't define é\n"
+    expect result.stderr == "untangle: 1:3: the legend doesn't define é (U+00E9)\n"
     expect result.stdout.count("fail: undefined symbol é\n") == 2
     expect result.stdout.contains("Map: 12 unused symbols")
+  })
+}
+
+test "a warning gives the code point of a symbol outside ASCII" with scenarios {
+  with_tool(() => {
+    (symbol, code) = each(("\u{200b}", "200B"), ("о", "043E"), ("😀", "1F600"))
+    expected = """
+      1:1 →  push 1
+      1:2 →  fail: undefined symbol {symbol}
+
+      Map: 2 unused symbols  (X unused, . used, ~ only skipped)
+        1234
+      1 ..XX   1{symbol}.@
+
+      """
+    expect run_command("", input: "1{symbol}.@\n") == CommandResult {
+      exit_code: 1,
+      stdout: expected,
+      stderr: "untangle: 1:2: the legend doesn't define {symbol} (U+{code})\n",
+    }
   })
 }
 
