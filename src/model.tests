@@ -140,6 +140,15 @@ fn Model.quoted_after(self, opening: Pointer) -> Text {
   text
 }
 
+// What a warning should call a symbol.
+pub fn name_of(symbol: Char) -> Text {
+  if "{symbol}".size == 1 { return "{symbol}" }
+  digits = [0x100000, 0x10000, 0x1000, 0x100, 0x10, 1]
+    .filter(place => place <= max(Int(symbol), 0x1000))
+    .map(place => Char("0123456789ABCDEF"[Int(symbol) / place % 16]))
+  "{symbol} (U+{Text.from_chars(digits)})"
+}
+
 // The rows of marks that a map should have.
 pub fn Model.marks(self) -> List<List<Char>> {
   var marks = @rows.map(row => row.map(symbol => if blanks.has(symbol) { Char(' ') } else { 'X' }))

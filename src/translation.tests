@@ -73,7 +73,35 @@ fn check_map(expected: Model, map: Str) {
 fn expected_warnings(expected: Model) -> List<Text> {
   undefined = expected.reachable().keys().filter(at => expected.definition(at).is_empty())
   cells = Set.of(undefined.map(at => (at.y, at.x))).keys().sorted()
-  cells.map(((y, x)) => "{y + 1}:{x + 1}: the legend doesn't define {expected.rows[y][x]}")
+  cells.map(
+    ((y, x)) => "{y + 1}:{x + 1}: the legend doesn't define {model.name_of(expected.rows[y][x])}"
+  )
+}
+
+// A reader can only rely on the characters of a warning that are plain to see.
+fn symbol_read_from(warning: Str) -> Char? {
+  visible = Text.from_chars(warning.char_list().filter(c => c is '!'..='~'))
+  name = try visible.cut_text("define").1
+  if name.char_list() is [symbol] { return symbol }
+  digits = try name.strip_prefix("(U+")?.strip_suffix(")")
+  Char.of(try u32.of(try digits.parse_digits(16)))
+}
+
+fn check_warning_of(code: Int) {
+  symbol = Char.of(u32(code)) else return
+  if symbol.is_unsafe_to_print() or model.blanks.has(symbol) { return }
+  warnings = translation_of(" {symbol}", "").warnings
+  expect warnings.map(warning => symbol_read_from(warning)) == [some(symbol)]
+  expect warnings == ["1:2: the legend doesn't define {model.name_of(symbol)}"]
+}
+
+test "a warning tells which character it means" (seed: u32) {
+  var rng = random.new(seed)
+  for limit in [0x80, 0x100, 0x1000, 0x10000, 0x110000] { check_warning_of(rng.below(limit)) }
+}
+
+test "so does one at either end of ASCII, or of a number of digits" {
+  check_warning_of(each(0x21, 0x7e, 0xa1, 0xff, 0x100, 0xfff, 0x1000, 0xffff, 0x10000, 0x10ffff))
 }
 
 fn random_grid(edit rng: random.Rng, symbols: [Char]) -> Text {
