@@ -14,6 +14,8 @@ None.
 6. Translation always finishes, even if my program would loop forever.
 7. Swapping one kind of blank for another in a grid never changes the paths, the map's marks and
    count, or the exit code.
+8. Every reached cell with an undefined symbol is reported once, in a way that tells me which
+   character it is.
 
 ## Other rules
 - A cell is one Unicode code point, however wide a terminal draws it. A byte-order mark is ignored,

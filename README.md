@@ -37,6 +37,11 @@ The first of those prints:
 The exit code is 0 if all is well, 1 if a path reaches a symbol that the legend lacks (the listing
 is still printed), 2 if the input or an option is wrong, and 3 if output was lost.
 
+Each reached cell whose symbol the legend lacks gets one warning on standard error, in order of row
+and then column. A symbol outside ASCII is followed by its code point:
+
+    untangle: 1:3: the legend doesn't define é (U+00E9)
+
 ## The language
 
 A grid is UTF-8 text, with one character to a cell and no tabs. Short rows are filled with blanks,

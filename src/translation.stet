@@ -65,6 +65,11 @@ fn undefined_symbols(traced: Trace) -> List<Text> {
   }
 
   cells.keys().sorted_by(cell => (cell.row, cell.column)).map(cell => {
-    "{cell}: the legend doesn't define {traced.program.grid.symbol_at(cell)}"
+    "{cell}: the legend doesn't define {name_of(traced.program.grid.symbol_at(cell))}"
   })
+}
+
+// Outside ASCII, a symbol may be invisible or look like another.
+fn name_of(symbol: Char) -> Text {
+  if symbol <= '\u{7f}' { "{symbol}" } else { "{symbol} (U+{Int(symbol).hex(4).upper_ascii()})" }
 }
