@@ -44,7 +44,11 @@ fn read_legend(file: cli.File?) -> legend.Legend {
   }
 }
 
-fn complain(message: Str) { Log.line("untangle: {system.unquoted_line(message)}") }
+fn complain(message: Str) {
+  claim Log.line.calls.size == 1
+
+  Log.line("untangle: {system.unquoted_line(message)}")
+}
 
 fn report(exit_code: u8, message: Str) -> u8 {
   complain(message)
@@ -66,6 +70,15 @@ fn run(options: Options) -> u8 {
   claim if succeeds and not options.show_legend {
     last translate returned translated
       and result == if translated.warnings.is_empty() { 0 } else { 1 }
+  }
+
+  // Each warning is reported once, in order, and nothing else is.
+  claim before complain(message) {
+    last translate returned translated and translated.warnings.get(complain.calls.size) == message
+  }
+
+  claim if succeeds and not options.show_legend {
+    last translate returned translated and complain.calls.size == translated.warnings.size
   }
 
   if options.show_legend {

@@ -121,6 +121,36 @@ test "an undefined symbol that's reached is reported once, and the rest is trans
   })
 }
 
+const warnings_of_xy = """
+  untangle: 1:2: the legend doesn't define x
+  untangle: 1:3: the legend doesn't define y
+
+  """
+
+test "each reached cell with an undefined symbol gets a warning, in order" with scenarios {
+  with_tool(() => {
+    expected = """
+      1:1 →  if pop = 0 \{
+      1:2 →    fail: undefined symbol x
+             }
+      1:3 ←  fail: undefined symbol y
+
+      Map: 0 unused symbols  (X unused, . used, ~ only skipped)
+        123
+      1 ...   _xy
+
+      """
+    expect run_command("", input: "_xy\n")
+      == CommandResult { exit_code: 1, stdout: expected, stderr: warnings_of_xy }
+
+    expect run_command("", input: "|\n_xx\nz\n_ y").stderr.lines() == [
+      "untangle: 2:2: the legend doesn't define x",
+      "untangle: 2:3: the legend doesn't define x",
+      "untangle: 4:3: the legend doesn't define y",
+    ]
+  })
+}
+
 test "a warning gives the code point of a symbol outside ASCII" with scenarios {
   with_tool(() => {
     (symbol, code) = each(("\u{200b}", "200B"), ("о", "043E"), ("😀", "1F600"))

@@ -22,6 +22,14 @@ printf '> go east\nU test ahead back lucky\n@ stop\n' > bounce.legend
 { printf '>'; repeat U 2000; echo @; } | "$PROGRAM" --legend bounce.legend > out
 expect_lines 3999 lucky
 
+# Each test can send the pointer down to an undefined symbol, and none of the warnings is dropped.
+printf 'T test ahead south lucky\n' > comb.legend
+{ repeat T 50000; echo; repeat é 50000; echo; } > comb.grid
+code=0
+"$PROGRAM" comb.grid --legend comb.legend > out 2> err || code=$?
+[ "$code" = 1 ]
+seq 50000 | sed "s/.*/untangle: 2:&: the legend doesn't define é (U+00E9)/" | cmp - err
+
 # A 150 by 150 tangle of tests and mirrors, whose loops have many entries.
 awk 'BEGIN {
   state = 1
