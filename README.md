@@ -97,6 +97,8 @@ Proved, for every grid and legend:
 - The listing and the map are what's printed. The exit code is then 1 if a path reaches an undefined
   symbol, and otherwise 0. If the grid or the legend is refused, or the listing is lost,
   it's neither.
+- There's one warning for each reached cell with an undefined symbol, in order of row and then
+  column, and a line is logged for each.
 - A grid's text is refused just if it has no cells, or has a tab or a control character.
 - Parsing and translation never run forever, even if the drawn program would. Parsing never crashes,
   and translation can only do so in the ways below.

@@ -2,7 +2,7 @@
 import graph
 import ./assumption
 import ./flow
-import ./grid { Cell }
+import ./grid { Cell, Grid }
 import ./listing
 import ./pointer { Program }
 import ./tracing { Trace }
@@ -37,6 +37,7 @@ pub fn translate(take program: Program) -> Translation {
 
   claim usage.is_map_of(tracing.follow(old program), result.map)
   claim result.warnings.is_empty() != reaches_undefined(tracing.follow(old program))
+  claim are_warnings_of(tracing.follow(old program), result.warnings)
 
   traced = tracing.follow(program)
   Translation {
@@ -50,23 +51,53 @@ spec fn reaches_undefined(traced: Trace) -> Bool {
   any step in traced.steps { traced.program.meaning_at(step) is :undefined }
 }
 
+// There's one for each reached cell whose symbol is undefined, in order of row and then column.
+spec fn are_warnings_of(traced: Trace, warnings: [Text]) -> Bool {
+  any cells: List<Cell> {
+    are_undefined_cells(traced, cells) and warnings.size == cells.size and every i, cell in cells {
+      traced.program.grid.has(cell) and warnings[i] == warning_at(traced.program.grid, cell)
+    }
+  }
+}
+
+spec fn are_undefined_cells(traced: Trace, cells: [Cell]) -> Bool {
+  (every i in 1..cells.size {
+    (cells[i - 1].row, cells[i - 1].column) < (cells[i].row, cells[i].column)
+  })
+    and every cell: Cell {
+      cells.has(cell) == any step in traced.steps {
+        step.cell == cell and traced.program.meaning_at(step) is :undefined
+      }
+    }
+}
+
 // One warning for each cell, however many directions it's reached from.
 fn undefined_symbols(traced: Trace) -> List<Text> {
   claim result.is_empty() != reaches_undefined(traced)
+  claim are_warnings_of(traced, result)
   claim never panics
 
   var cells = Set<Cell>()
   for done, step in traced.steps {
     invariant every cell in cells { traced.program.grid.has(cell) }
-    invariant cells.is_empty()
-      != any earlier in traced.steps[..done] { traced.program.meaning_at(earlier) is :undefined }
+    invariant every cell: Cell {
+      cells.has(cell) == any earlier in traced.steps[..done] {
+        earlier.cell == cell and traced.program.meaning_at(earlier) is :undefined
+      }
+    }
 
     if traced.program.meaning_at(step) is :undefined { cells.add(step.cell) }
   }
 
-  cells.keys().sorted_by(cell => (cell.row, cell.column)).map(cell => {
-    "{cell}: the legend doesn't define {name_of(traced.program.grid.symbol_at(cell))}"
-  })
+  in_order = cells.keys().sorted_by(cell => (cell.row, cell.column))
+  prove are_undefined_cells(traced, in_order)
+  in_order.map(cell => warning_at(traced.program.grid, cell))
+}
+
+fn warning_at(drawn: Grid, cell: Cell) -> Text {
+  require drawn.has(cell)
+
+  "{cell}: the legend doesn't define {name_of(drawn.symbol_at(cell))}"
 }
 
 // Outside ASCII, a symbol may be invisible or look like another.
