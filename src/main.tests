@@ -187,6 +187,16 @@ test "a reader that goes away is reported as lost output" with scenarios {
   })
 }
 
+test "the warnings aren't lost with the listing" with scenarios {
+  with_tool(() => {
+    write_file("a.grid", "_xy")
+    process = start_command("a.grid")
+    process.close_output()
+    expect process.wait_for_exit(1m) == 3
+    expect process.stderr().starts_with("{warnings_of_xy}untangle: the output is incomplete")
+  })
+}
+
 const countdown_grid: Str = embed "../examples/countdown.grid"
 const countdown_listing: Str = embed "../examples/countdown.listing"
 const robot_grid: Str = embed "../examples/robot.grid"
