@@ -72,14 +72,13 @@ fn run(options: Options) -> u8 {
       and result == if translated.warnings.is_empty() { 0 } else { 1 }
   }
 
-  // Each warning is reported once, in order, and nothing else is.
+  // The warnings are reported in order, and nothing else is.
   claim before complain(message) {
     last translate returned translated and translated.warnings.get(complain.calls.size) == message
   }
 
-  claim if succeeds and not options.show_legend {
-    last translate returned translated and complain.calls.size == translated.warnings.size
-  }
+  // None is left out, even if the listing is lost.
+  claim if last translate returned translated { complain.calls.size == translated.warnings.size }
 
   if options.show_legend {
     io.write_stdout(legend.default_text)
