@@ -98,7 +98,7 @@ Proved, for every grid and legend:
   symbol, and otherwise 0. If the grid or the legend is refused, or the listing is lost,
   it's neither.
 - There's one warning for each reached cell with an undefined symbol, in order of row and then
-  column, and a line is logged for each.
+  column, and a line is logged for each, even if the listing is lost.
 - A grid's text is refused just if it has no cells, or has a tab or a control character.
 - Parsing and translation never run forever, even if the drawn program would. Parsing never crashes,
   and translation can only do so in the ways below.

@@ -87,7 +87,11 @@ fn run(options: Options) -> u8 {
 
   program = Program { legend: read_legend(options.legend), grid: read_grid(options.grid) }
   translated = translate(program)
-  io.write_stdout("{translated.listing}\n{translated.map}")
+  io.write_stdout("{translated.listing}\n{translated.map}") catch e {
+    for warning in translated.warnings { complain(warning) }
+    fail e
+  }
+
   for warning in translated.warnings { complain(warning) }
   if translated.warnings.is_empty() { 0 } else { exit_undefined_symbol }
 }
