@@ -94,6 +94,8 @@ Proved, for every grid and legend:
   something once, and no step that can't be reached. The variable `entry` changes none of that.
 - The map has `.` exactly where such a step lands, `~` where one only jumps over, and `X` on every
   other symbol. Its count is the number of `X`s.
+- Swapping one kind of blank for another in a grid changes no path and no mark, and so neither the
+  count nor the exit code (src/blanks.stet).
 - The listing and the map are what's printed. The exit code is then 1 if a path reaches an undefined
   symbol, and otherwise 0. If the grid or the legend is refused, or the listing is lost,
   it's neither.

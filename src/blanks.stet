@@ -1,0 +1,65 @@
+// Proves that it makes no difference which kind of blank a grid has.
+import ./grid { Cell, is_blank }
+import ./pointer { Program, Step }
+import ./tracing { Trace }
+import ./usage
+
+pub spec fn differ_only_in_blanks(a: Program, b: Program) -> Bool {
+  identical(a.legend, b.legend)
+    and a.grid.height() == b.grid.height()
+    and a.grid.width == b.grid.width
+    and every cell: Cell {
+      if a.grid.has(cell) {
+        (first, second) = (a.grid.symbol_at(cell), b.grid.symbol_at(cell))
+        first == second or (is_blank(first) and is_blank(second))
+      }
+    }
+}
+
+// The same steps are reached, and they mean the same, lead the same ways and give the same marks.
+// The map's count and the exit code follow from those.
+pub proof fn blanks_are_alike(a: Trace, b: Trace) {
+  require differ_only_in_blanks(a.program, b.program)
+  claim every step: Step { a.steps.has(step) == b.steps.has(step) }
+  claim every step in a.steps { a.program.meaning_at(step) == b.program.meaning_at(step) }
+  claim every step in a.steps {
+    every holds: Bool, next: Step {
+      a.program.goes_to(step, holds, next) == b.program.goes_to(step, holds, next)
+    }
+  }
+
+  claim every cell: Cell { usage.mark_for(a, cell) == usage.mark_for(b, cell) }
+
+  is_reached_in_both(a, b, a.steps.size)
+  is_reached_in_both(b, a, b.steps.size)
+}
+
+// A blank never begins a text, so swapping one can't end a text either.
+spec fn has_no_blank_quote(step: Step) -> Bool {
+  not (step.quote is some(symbol) and is_blank(symbol))
+}
+
+proof fn goes_alike(a: Program, b: Program, from: Step, holds: Bool, to: Step) {
+  require differ_only_in_blanks(a, b), has_no_blank_quote(from)
+  claim a.goes_to(from, holds, to) == b.goes_to(from, holds, to)
+  claim if a.goes_to(from, holds, to) { has_no_blank_quote(to) }
+}
+
+proof fn is_reached_in_both(a: Trace, b: Trace, count: Size) {
+  require differ_only_in_blanks(a.program, b.program), count <= a.steps.size
+  claim every i in 0..count { b.steps.has(a.steps[i]) and has_no_blank_quote(a.steps[i]) }
+
+  if count > 1 {
+    is_reached_in_both(a, b, count - 1)
+    step = a.steps[count - 1]
+    prove every earlier in 0..count - 1 {
+      if a.program.leads_to(a.steps[earlier], step) {
+        b.steps.has(step) and has_no_blank_quote(step)
+      }
+    } by {
+      goes_alike(a.program, b.program, a.steps[earlier], true, step)
+      goes_alike(a.program, b.program, a.steps[earlier], false, step)
+      prove b.program.leads_to(a.steps[earlier], step)
+    }
+  }
+}
