@@ -59,7 +59,6 @@ proof fn is_reached_in_both(a: Trace, b: Trace, count: Size) {
     } by {
       goes_alike(a.program, b.program, a.steps[earlier], true, step)
       goes_alike(a.program, b.program, a.steps[earlier], false, step)
-      prove b.program.leads_to(a.steps[earlier], step)
     }
   }
 }
