@@ -121,7 +121,7 @@ Only tested:
 - Which of a legend's words get backticks. It's only proved that they never come out as `stop`,
   `do nothing` or a jump, begin with `not `, `fail: ` or `}`, or end with `{`.
 - Reading the files and the legend, and looking up a cell's symbol and its meaning.
-- Which characters are blanks. The claims share that with the code, and a test tries every character.
+- Which characters are blanks. The claims share that with the code. A test tries every character.
 - That the pointer starts at the top left, heading east. The claims share that step with the code.
 - The map's ruler and the grid that's shown beside it, and the words of each warning and refusal.
 

@@ -63,6 +63,9 @@ test "a legend reads the same with any kind of blank for its spaces" (seed: u32)
   expect outcome_of(samples.with_any_blanks(edit rng, text)) == outcome_of(text)
 }
 
+// A CR at either end of a line hides nothing, whichever blanks are beyond it.
+expect parse("\u{a0}\r@ stop\r\u{3000}\n") == parse("@ stop")
+
 test "a character that only looks like a blank is a symbol, or part of a word" {
   symbol = each("\u{180e}\u{200b}\u{2060}\u{2800}\u{3164}\u{feff}".char_list())
   expect parse("@ stop\n{symbol} do a{symbol}b").meaning_of(symbol) == :action("a{symbol}b")
