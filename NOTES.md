@@ -1,7 +1,8 @@
 # Notes
 
 ## Open questions
-None.
+- How should a warning join three headings? The ticket only shows two. It says
+  `heading north or east or south`.
 
 ## Rules that must always hold
 1. The listing does what my grid does: the same actions in the same order, whichever way each test
@@ -16,22 +17,32 @@ None.
    count, or the exit code.
 8. Every reached cell with an undefined symbol is reported once, in a way that tells me which
    character it is.
+9. Every move of every choice is followed, the listing does what my grid does whichever is picked,
+   and no cell on those paths is marked unused.
+10. With `edges stop`, no path, skip or text ever comes back in at the opposite edge.
 
 ## Other rules
 - A cell is one Unicode code point, however wide a terminal draws it. A byte-order mark is ignored,
   and lines may end in CR LF. Any other line ending is refused, even in a legend's comment.
 - A grid with no cells is refused. Empty lines count as rows, even at the end.
 - In quoted text, and in the grid that's shown beside the map, a blank is printed as it was drawn.
-- A blank can't be given a meaning, and a symbol can't be defined twice.
+- A blank can't be given a meaning. A symbol has at most one plain line, which may be a `start`, and
+  one for each heading. A second `edges` line is refused even if it agrees with the first.
+- A start symbol's line for a heading applies at the very first step too.
+- A choice's moves only have to differ in name, so `ahead,east` is allowed.
+- A warning names headings only if the legend has some line for its symbol.
 - A symbol that the legend lacks is fine in quoted text or where it's never reached. Elsewhere it
   ends its path, and the other paths are still translated.
 - Quoted text has no escapes. If it isn't closed, it runs around the grid to its own opening quote.
+  With `edges stop` it runs to the edge, and has the blanks that fill a short row.
+- A text that runs off the edge shares its `stop: off the edge` with any other path to that place.
 - A legend's words get backticks if they begin with a backtick, if they have a brace, an unmatched
-  parenthesis or the name `entry`, or if their first name is `if`, `else`, `while`, `loop`, `break`,
-  `continue`, `not`, `stop`, `fail`, `do` or a label such as `loop1`. A name is a run of letters,
-  digits and `_`, and characters that can't be seen are ignored. Words that are spelled with
-  look-alike letters, such as `stop` with a Cyrillic `о`, get none.
-- A `{` that's a quote symbol or is undefined is listed bare, though it opens nothing.
+  parenthesis or the name `entry` or `choice`, or if their first name is `if`, `else`, `while`,
+  `loop`, `break`, `continue`, `not`, `stop`, `fail`, `do` or a label such as `loop1`. A name is a
+  run of letters, digits and `_`, and characters that can't be seen are ignored. Words that are
+  spelled with look-alike letters, such as `stop` with a Cyrillic `о`, get none.
+- A `{` that's a quote symbol, is undefined or ends an open text is listed bare, though it opens
+  nothing.
 - A negated condition is in parentheses, unless it's one name of ASCII letters, digits and `_`.
 - A cell that's only skipped has its own mark on the map, and isn't unused.
 - An unused blank stays blank on the map, and isn't counted.
