@@ -75,7 +75,7 @@ fn text_at(program: Program, step: Step) -> Text? {
   symbol = program.grid.symbol_at(step.cell)
   match program.meaning_at(step) {
     :go(_) => none
-    :action(words) | :choice(_, _, words) => wording.shown(words)
+    :action(words) | :test(_, _, words) => wording.shown(words)
     :quote(words) =>
       "{wording.shown(words)} {symbol}{Text.from_chars(quoting.text_after(program, step))}"
     :stop => "stop"

@@ -58,7 +58,7 @@ spec fn says(program: Program, step: Step, text: Str) -> Bool {
   if only_moves(program, step) { return text == "do nothing" }
   symbol = program.grid.symbol_at(step.cell)
   match program.legend.meaning_of(symbol) {
-    :action(words) | :choice(_, _, words) => text == wording.shown(words)
+    :action(words) | :test(_, _, words) => text == wording.shown(words)
     :quote(words) => any symbols: List<Char> {
       quoting.is_quoted(program, step, symbols)
         and text == "{wording.shown(words)} {symbol}{Text.from_chars(symbols)}"

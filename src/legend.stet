@@ -5,7 +5,7 @@ import ./moves { Direction, Mirror, Move }
 pub type Meaning =
   | go(Move)
   | action(words: Text)
-  | choice(if_true: Move, if_false: Move, condition: Text)
+  | test(if_true: Move, if_false: Move, condition: Text)
   | quote(words: Text)
   | stop
   | undefined
@@ -73,7 +73,7 @@ fn parse_meaning(words: [Str]) -> Meaning {
     ["mirror", shape] => :go(:bounce(parse_mirror(shape)))
     ["skip"] => :go(:skip)
     ["test", if_true, if_false, ..] =>
-      :choice(parse_move(if_true), parse_move(if_false), phrase(words[3..]))
+      :test(parse_move(if_true), parse_move(if_false), phrase(words[3..]))
     ["quote", ..] => :quote(phrase(words[1..]))
     ["do", ..] => :action(phrase(words[1..]))
     ["stop"] => :stop

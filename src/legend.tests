@@ -14,7 +14,7 @@ test "each kind of meaning" {
   expect meaning("mirror |") == :go(:bounce(:upright))
   expect meaning("mirror -") == :go(:bounce(:flat))
   expect meaning("skip") == :go(:skip)
-  expect meaning("test skip ahead x > 0") == :choice(:skip, :ahead, "x > 0")
+  expect meaning("test skip ahead x > 0") == :test(:skip, :ahead, "x > 0")
   expect meaning("quote say") == :quote("say")
   expect meaning("\tdo  ring the\tbell ") == :action("ring the bell")
   expect meaning("stop") == :stop
@@ -97,7 +97,7 @@ test "a mistake is reported with its line" {
   }
 }
 
-expect parse(default_text).meaning_of('_') == :choice(:face(:east), :face(:west), "pop = 0")
+expect parse(default_text).meaning_of('_') == :test(:face(:east), :face(:west), "pop = 0")
 
 test "any text is either read or refused" (text: Text) {
   _ = parse(text) catch _ { return }

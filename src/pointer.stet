@@ -36,7 +36,7 @@ pub spec fn Program.goes_to(self, from: Step, holds: Bool, to: Step) -> Bool {
   match @legend.meaning_of(symbol) {
     :go(move) => to.quote is none and is_move(@grid, from, move, to)
     :action(_) => to.quote is none and is_move(@grid, from, :ahead, to)
-    :choice(if_true, if_false, _) =>
+    :test(if_true, if_false, _) =>
       to.quote is none and is_move(@grid, from, if holds { if_true } else { if_false }, to)
     :quote(_) => to.quote == symbol and is_move(@grid, from, :ahead, to)
     :stop | :undefined => false
@@ -52,7 +52,7 @@ pub spec fn Program.outcome_count(self, step: Step) -> Int {
   if not @grid.has(step.cell) { return 0 }
   if step.quote is not none { return 1 }
   match @legend.meaning_of(@grid.symbol_at(step.cell)) {
-    :choice(_, _, _) => 2
+    :test(_, _, _) => 2
     :go(_) | :action(_) | :quote(_) => 1
     :stop | :undefined => 0
   }
@@ -89,7 +89,7 @@ pub spec fn Program.jumps_over(self, step: Step, cell: Cell) -> Bool {
 }
 
 spec fn can_skip(meaning: Meaning) -> Bool {
-  meaning is :go(:skip) | :choice(:skip, _, _) | :choice(_, :skip, _)
+  meaning is :go(:skip) | :test(:skip, _, _) | :test(_, :skip, _)
 }
 
 pub fn Program.next_steps(self, step: Step) -> List<Step> {
@@ -138,7 +138,7 @@ fn moves_of(meaning: Meaning) -> List<Move> {
   match meaning {
     :go(move) => [move]
     :action(_) | :quote(_) => [:ahead]
-    :choice(if_true, if_false, _) => [if_true, if_false]
+    :test(if_true, if_false, _) => [if_true, if_false]
     :stop | :undefined => []
   }
 }
