@@ -7,6 +7,10 @@
 //   quote WORDS               begins text that ends at the same symbol, listed after WORDS
 //   do WORDS                  any other action, listed as WORDS
 //   stop                      ends the program
+//   heading DIRECTION MEANING applies only when the pointer arrives heading that way
+//
+// DIRECTION is north, east, south or west. A symbol may have one plain line, and one for each
+// heading, which overrides the plain one. Where no line applies, the symbol is undefined.
 
 >  go east
 <  go west

@@ -57,7 +57,7 @@ spec fn says(program: Program, step: Step, text: Str) -> Bool {
   if not program.grid.has(step.cell) { return false }
   if only_moves(program, step) { return text == "do nothing" }
   symbol = program.grid.symbol_at(step.cell)
-  match program.legend.meaning_of(symbol) {
+  match program.legend.meaning_of(symbol, step.heading) {
     :action(words) | :test(_, _, words) => text == wording.shown(words)
     :quote(words) => any symbols: List<Char> {
       quoting.is_quoted(program, step, symbols)

@@ -5,7 +5,7 @@ import ./pointer { Program, Step }
 pub spec fn only_moves(program: Program, step: Step) -> Bool {
   program.grid.has(step.cell)
     and (step.quote is not none
-      or program.legend.meaning_of(program.grid.symbol_at(step.cell)) is :go(_))
+      or program.legend.meaning_of(program.grid.symbol_at(step.cell), step.heading) is :go(_))
 }
 
 pub spec data Route { steps: List<Step> }

@@ -10,48 +10,59 @@ pub type Meaning =
   | stop
   | undefined
 
-pub type Legend { meanings: Map<Char, Meaning> }
+// `headed` has the meanings that only apply when the pointer arrives heading one way.
+pub type Legend {
+  plain: Map<Char, Meaning> = Map(),
+  headed: Map<(Char, Direction), Meaning> = Map(),
+}
 
 pub const default_text: Str = embed "default.legend"
 
-pub table Mistake | message: Str {
-  unprintable     | "a control character can't be in a legend"
-  line_end        | "a line has to end in LF or CR LF"
-  long_symbol     | "a symbol is one character, with a space after it"
-  repeated        | "this symbol is already defined"
-  unknown_kind    | "expected go, mirror, skip, test, quote, do or stop"
-  unknown_move    | "expected north, east, south, west, left, right, back, ahead or skip"
-  unknown_mirror  | "expected a mirror's shape: / \\ | or -"
-  missing_words   | "expected the words to show in the listing"
-  extra_words     | "expected the end of the line"
+pub table Mistake   | message: Str {
+  unprintable       | "a control character can't be in a legend"
+  line_end          | "a line has to end in LF or CR LF"
+  long_symbol       | "a symbol is one character, with a space after it"
+  repeated          | "this symbol is already defined"
+  repeated_heading  | "this symbol is already defined for that heading"
+  unknown_kind      | "expected go, mirror, skip, test, quote, do, stop or heading"
+  misplaced         | "a heading can't be followed by another"
+  unknown_direction | "expected north, east, south or west"
+  unknown_move      | "expected north, east, south, west, left, right, back, ahead or skip"
+  unknown_mirror    | "expected a mirror's shape: / \\ | or -"
+  missing_words     | "expected the words to show in the listing"
+  extra_words       | "expected the end of the line"
 }
 
 pub data BadLine { number: Int, mistake: Mistake }
 
-pub fn Legend.meaning_of(self, symbol: Char) -> Meaning {
+pub fn Legend.meaning_of(self, symbol: Char, heading: Direction) -> Meaning {
   if grid.is_blank(symbol) { return :go(:ahead) }
-  @meanings.get(symbol) else :undefined
+  @headed.get((symbol, heading)) else @plain.get(symbol) else :undefined
+}
+
+pub fn Legend.has_heading_for(self, symbol: Char) -> Bool {
+  Direction.all.any(heading => @headed.has((symbol, heading)))
 }
 
 pub fn parse(text: Str) -> Legend {
   claim terminates
   claim never panics
 
-  var meanings = Map<Char, Meaning>()
+  var legend = Legend {}
   for index, line in text.lines() {
-    define(edit meanings, with_plain_spaces(line)) catch mistake {
+    legend.add_line(with_plain_spaces(line)) catch mistake {
       fail BadLine { number: index + 1, mistake }
     }
   }
 
-  Legend { meanings }
+  legend
 }
 
 fn with_plain_spaces(line: Str) -> Text {
   Text.from_chars(line.char_list().map(c => if grid.is_blank(c) { Char(' ') } else { c }))
 }
 
-fn define(edit meanings: Map<Char, Meaning>, line: Str) {
+fn Legend.add_line(edit self, line: Str) {
   // An editor may show what follows one of these as a line of its own, even after a comment.
   if line.trim().chars.any(c => is_line_end(c)) { fail Mistake.line_end }
 
@@ -61,8 +72,23 @@ fn define(edit meanings: Map<Char, Meaning>, line: Str) {
   if words.any(word => word.chars.any(c => c.is_unsafe_to_print())) { fail Mistake.unprintable }
 
   [symbol] = first.char_list() else fail Mistake.long_symbol
-  if meanings.has(symbol) { fail Mistake.repeated }
-  meanings[symbol] = parse_meaning(words[1..])
+  if words.get(1) == "heading" {
+    @define_headed(symbol, words[2..])
+  } else {
+    @define_plain(symbol, words[1..])
+  }
+}
+
+fn Legend.define_plain(edit self, symbol: Char, words: [Str]) {
+  if @plain.has(symbol) { fail Mistake.repeated }
+  @plain[symbol] = parse_meaning(words)
+}
+
+fn Legend.define_headed(edit self, symbol: Char, words: [Str]) {
+  heading = parse_direction(words.first() else fail Mistake.unknown_direction)
+  if @headed.has((symbol, heading)) { fail Mistake.repeated_heading }
+  if words.get(1) == "heading" { fail Mistake.misplaced }
+  @headed[(symbol, heading)] = parse_meaning(words[1..])
 }
 
 fn is_line_end(c: Char) -> Bool { c is '\n'..='\r' | '\u{85}' | '\u{2028}' | '\u{2029}' }
@@ -93,6 +119,10 @@ fn parse_move(word: Str) -> Move {
     "skip" => :skip
     else => :face(Direction.from_name(word) else fail Mistake.unknown_move)
   }
+}
+
+fn parse_direction(word: Str) -> Direction {
+  Direction.from_name(word) else fail Mistake.unknown_direction
 }
 
 fn parse_mirror(shape: Str) -> Mirror {

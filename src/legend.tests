@@ -2,7 +2,7 @@ import random
 import ./model
 import ./samples
 
-fn meaning(definition: Str) -> Meaning { parse("é {definition}").meaning_of('é') }
+fn meaning(definition: Str) -> Meaning { parse("é {definition}").meaning_of('é', :east) }
 
 test "each kind of meaning" {
   expect meaning("go north") == :go(:face(:north))
@@ -21,15 +21,36 @@ test "each kind of meaning" {
 }
 
 test "a blank does nothing, and other symbols have to be defined" {
-  expect parse("").meaning_of(' ') == :go(:ahead)
-  expect parse("// a stop\r\n\r\n/ stop\r\n").meaning_of('a') == :undefined
-  expect parse("// a stop\r\n\r\n/ stop\r\n").meaning_of('/') == :stop
+  expect parse("").meaning_of(' ', :east) == :go(:ahead)
+  expect parse("// a stop\r\n\r\n/ stop\r\n").meaning_of('a', :east) == :undefined
+  expect parse("// a stop\r\n\r\n/ stop\r\n").meaning_of('/', :east) == :stop
+}
+
+fn meanings_of_a(lines: [Str]) -> List<Meaning> {
+  found = parse(lines.join("\n"))
+  Direction.all.map(heading => found.meaning_of('a', heading))
+}
+
+test "a heading's line overrides the plain one, whichever is written first" {
+  lines: List<Str> = ["a heading east stop", "a skip", "a heading west do ring"]
+  expected: List<Meaning> = [:go(:skip), :stop, :go(:skip), :action("ring")]
+  expect meanings_of_a(lines) == expected and meanings_of_a(lines.reversed()) == expected
+}
+
+test "a symbol is undefined where none of its lines applies" {
+  expect meanings_of_a(["a heading south stop"]) == [:undefined, :undefined, :stop, :undefined]
+}
+
+test "a symbol has one line for each heading" {
+  expect parse(
+    "a heading east stop\nb heading east stop\na stop\na heading east stop"
+  ) fails BadLine { number: 4, mistake: :repeated_heading }
 }
 
 test "the space separators are blanks, and no other character is" {
   empty = parse("")
   every_char = List.filled_by(0x110000, code => Char.of(u32(code))).filter_map(symbol => symbol)
-  expect every_char.filter(symbol => empty.meaning_of(symbol) != :undefined) == model.blanks
+  expect every_char.filter(symbol => empty.meaning_of(symbol, :east) != :undefined) == model.blanks
 }
 
 fn outcome_of(text: Str) -> (Legend?, BadLine?) {
@@ -51,6 +72,7 @@ fn random_line(edit rng: random.Rng) -> Text {
     "ef skip",
     "g skip 2",
     "h do",
+    "@ heading west go back",
   ]
   gaps = ["", " ", "  ", " \t ", " \r ", " \u{c} "]
   words = lines[rng.below(lines.size)].replace(" ", gaps[rng.between(1, 3)])
@@ -68,7 +90,7 @@ expect parse("\u{a0}\r@ stop\r\u{3000}\n") == parse("@ stop")
 
 test "a character that only looks like a blank is a symbol, or part of a word" {
   symbol = each("\u{180e}\u{200b}\u{2060}\u{2800}\u{3164}\u{feff}".char_list())
-  expect parse("@ stop\n{symbol} do a{symbol}b").meaning_of(symbol) == :action("a{symbol}b")
+  expect parse("@ stop\n{symbol} do a{symbol}b").meaning_of(symbol, :east) == :action("a{symbol}b")
 }
 
 test "a mistake is reported with its line" {
@@ -90,6 +112,12 @@ test "a mistake is reported with its line" {
     ("a go east west", :extra_words),
     ("a skip 2", :extra_words),
     ("a stop now", :extra_words),
+    ("a heading", :unknown_direction),
+    ("a heading stop", :unknown_direction),
+    ("a heading left stop", :unknown_direction),
+    ("a heading east", :unknown_kind),
+    ("a heading east stop now", :extra_words),
+    ("a heading east heading east stop", :misplaced),
   ]
 
   for (line, mistake) in cases {
@@ -97,7 +125,7 @@ test "a mistake is reported with its line" {
   }
 }
 
-expect parse(default_text).meaning_of('_') == :test(:face(:east), :face(:west), "pop = 0")
+expect parse(default_text).meaning_of('_', :east) == :test(:face(:east), :face(:west), "pop = 0")
 
 test "any text is either read or refused" (text: Text) {
   _ = parse(text) catch _ { return }

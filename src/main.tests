@@ -269,3 +269,38 @@ test "a no-break space can't be given a meaning" with scenarios {
       == refusal("my.legend: line 2: a symbol is one character, with a space after it")
   })
 }
+
+fn run_with(legend_lines: [Str], drawing: Str) -> CommandResult {
+  write_file("my.legend", legend_lines.join("\n"))
+  run_command("-l my.legend", input: drawing)
+}
+
+const arrows = "> go east\n< go west\n^ go north\nv go south"
+
+test "a symbol can mean something else for one heading" with scenarios {
+  with_tool(() => {
+    lines: List<Str> = [
+      arrows,
+      "T heading south test west east hot",
+      "T go ahead",
+      "T heading west do ring",
+      "a do wave",
+      "@ stop",
+    ]
+    expected = """
+      1:2 →  wave
+      2:3 ↓  if not hot \{
+      2:5 →    stop
+             }
+      2:2 ←  ring
+      2:1 ←  stop
+
+      Map: 0 unused symbols  (X unused, . used, ~ only skipped)
+        12345
+      1 ...     Tav
+      2 .....   @TTT@
+
+      """
+    expect run_with(lines, "Tav\n@TTT@\n") == CommandResult { stdout: expected }
+  })
+}

@@ -33,18 +33,23 @@ pub const blanks: List<Char> = [
 
 pub data Pointer { x: Int = 0, y: Int = 0, dx: Int = 1, dy: Int = 0, quote: Char? = none }
 
-// `definitions` has the words after each symbol of the legend.
-pub type Model { pub readonly rows: List<List<Char>>, definitions: Map<Char, List<Text>> }
+// `definitions` has the words of each meaning in the legend, by its symbol and its heading. A plain
+// line's heading is "".
+pub type Model { pub readonly rows: List<List<Char>>, definitions: Map<(Char, Text), List<Text>> }
 
 // The rows are filled out to one length.
 pub fn of(drawing: Str, legend: Str) -> Model {
   width = drawing.lines().map(line => line.char_count()).max() else 0
-  var definitions = Map<Char, List<Text>>()
+  var definitions = Map<(Char, Text), List<Text>>()
   for line in legend.lines() {
-    definitions[line.char_list()[0]] = line.words().list()[1..].map(word => "{word}")
+    (symbol, words) = (line.char_list()[0], line.words().map(word => "{word}"))
+    match words {
+      [_, "heading", heading, ..] => definitions[(symbol, heading)] = words[3..]
+      else => definitions[(symbol, "")] = words[1..]
+    }
   }
 
-  for blank in blanks { definitions[blank] = ["go", "ahead"] }
+  for blank in blanks { definitions[(blank, "")] = ["go", "ahead"] }
   Model { rows: drawing.lines().map(line => line.pad_end(width).char_list()), definitions }
 }
 
@@ -53,7 +58,11 @@ pub fn Model.symbol(self, at: Pointer) -> Char { @rows[at.y][at.x] }
 // The legend's words for what happens at this step. There are none for an undefined symbol.
 pub fn Model.definition(self, at: Pointer) -> List<Text> {
   if at.quote is not none { return ["go", "ahead"] }
-  @definitions.get(@symbol(at)) else []
+  @definitions.get((@symbol(at), at.heading())) else @definitions.get((@symbol(at), "")) else []
+}
+
+pub fn Model.has_lines_for(self, symbol: Char) -> Bool {
+  @definitions.any((key, _) => key.0 == symbol)
 }
 
 fn Model.forward(self, at: Pointer) -> Pointer {
@@ -107,6 +116,12 @@ pub fn Model.reachable(self) -> Set<Pointer> {
   }
 
   found
+}
+
+pub const directions: List<Text> = ["north", "east", "south", "west"]
+
+pub fn Pointer.heading(self) -> Text {
+  if @dx > 0 { "east" } else if @dx < 0 { "west" } else if @dy > 0 { "south" } else { "north" }
 }
 
 pub fn Pointer.margin(self) -> Text {

@@ -20,7 +20,7 @@ pub fn Program.meaning_at(self, step: Step) -> Meaning {
   require @grid.has(step.cell)
 
   if step.quote is not none { return :go(:ahead) }
-  @legend.meaning_of(@grid.symbol_at(step.cell))
+  @legend.meaning_of(@grid.symbol_at(step.cell), step.heading)
 }
 
 // The language's rule for which step follows another. `holds` is how the test comes out, if `from`
@@ -33,7 +33,7 @@ pub spec fn Program.goes_to(self, from: Step, holds: Bool, to: Step) -> Bool {
       and if symbol == closing { to.quote is none } else { to.quote == closing }
   }
 
-  match @legend.meaning_of(symbol) {
+  match @legend.meaning_of(symbol, from.heading) {
     :go(move) => to.quote is none and is_move(@grid, from, move, to)
     :action(_) => to.quote is none and is_move(@grid, from, :ahead, to)
     :test(if_true, if_false, _) =>
@@ -51,7 +51,7 @@ pub spec fn Program.leads_to(self, from: Step, to: Step) -> Bool {
 pub spec fn Program.outcome_count(self, step: Step) -> Int {
   if not @grid.has(step.cell) { return 0 }
   if step.quote is not none { return 1 }
-  match @legend.meaning_of(@grid.symbol_at(step.cell)) {
+  match @legend.meaning_of(@grid.symbol_at(step.cell), step.heading) {
     :test(_, _, _) => 2
     :go(_) | :action(_) | :quote(_) => 1
     :stop | :undefined => 0
@@ -84,7 +84,7 @@ spec fn cell_beyond(drawn: Grid, cell: Cell, heading: Direction) -> Cell {
 pub spec fn Program.jumps_over(self, step: Step, cell: Cell) -> Bool {
   @grid.has(step.cell)
     and step.quote is none
-    and can_skip(@legend.meaning_of(@grid.symbol_at(step.cell)))
+    and can_skip(@legend.meaning_of(@grid.symbol_at(step.cell), step.heading))
     and cell == cell_beyond(@grid, step.cell, step.heading)
 }
 

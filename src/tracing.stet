@@ -100,6 +100,12 @@ pub proof fn has_every_path(traced: Trace, path: [Step]) {
   if path.size > 1 { has_every_path(traced, path[..path.size - 1]) }
 }
 
+pub fn Trace.has(self, step: Step) -> Bool {
+  claim result == @steps.has(step)
+
+  @positions.has(step)
+}
+
 // The positions of the steps that can follow the one at this position.
 pub fn Trace.successors(self, position: Size) -> List<Size> {
   require position < @steps.size

@@ -2,9 +2,10 @@
 import graph
 import ./assumption
 import ./flow
-import ./grid { Cell, Grid }
+import ./grid { Cell }
 import ./listing
-import ./pointer { Program }
+import ./moves { Direction }
+import ./pointer { Program, Step }
 import ./tracing { Trace }
 import ./usage
 
@@ -55,7 +56,7 @@ spec fn reaches_undefined(traced: Trace) -> Bool {
 spec fn are_warnings_of(traced: Trace, warnings: [Text]) -> Bool {
   any cells: List<Cell> {
     are_undefined_cells(traced, cells) and warnings.size == cells.size and every i, cell in cells {
-      traced.program.grid.has(cell) and warnings[i] == warning_at(traced.program.grid, cell)
+      traced.program.grid.has(cell) and warnings[i] == warning_at(traced, cell)
     }
   }
 }
@@ -91,13 +92,33 @@ fn undefined_symbols(traced: Trace) -> List<Text> {
 
   in_order = cells.keys().sorted_by(cell => (cell.row, cell.column))
   prove are_undefined_cells(traced, in_order)
-  in_order.map(cell => warning_at(traced.program.grid, cell))
+  in_order.map(cell => warning_at(traced, cell))
 }
 
-fn warning_at(drawn: Grid, cell: Cell) -> Text {
-  require drawn.has(cell)
+fn warning_at(traced: Trace, cell: Cell) -> Text {
+  require traced.program.grid.has(cell)
 
-  "{cell}: the legend doesn't define {name_of(drawn.symbol_at(cell))}"
+  symbol = traced.program.grid.symbol_at(cell)
+  warning = "{cell}: the legend doesn't define {name_of(symbol)}"
+  if not traced.program.legend.has_heading_for(symbol) { return warning }
+  "{warning} heading {undefined_headings(traced, cell).map(heading => heading.name).join(" or ")}"
+}
+
+// Each direction in which the cell is reached and undefined, clockwise from north.
+fn undefined_headings(traced: Trace, cell: Cell) -> List<Direction> {
+  require traced.program.grid.has(cell)
+  claim every heading: Direction {
+    result.has(heading) == any step in traced.steps {
+      step.cell == cell
+        and step.heading == heading
+        and traced.program.meaning_at(step) is :undefined
+    }
+  }
+
+  Direction.all.filter(heading => {
+    step = Step { cell, heading }
+    traced.has(step) and traced.program.meaning_at(step) is :undefined
+  })
 }
 
 // Outside ASCII, a symbol may be invisible or look like another.

@@ -73,9 +73,13 @@ fn check_map(expected: Model, map: Str) {
 fn expected_warnings(expected: Model) -> List<Text> {
   undefined = expected.reachable().keys().filter(at => expected.definition(at).is_empty())
   cells = Set.of(undefined.map(at => (at.y, at.x))).keys().sorted()
-  cells.map(
-    ((y, x)) => "{y + 1}:{x + 1}: the legend doesn't define {model.name_of(expected.rows[y][x])}"
-  )
+  cells.map(((y, x)) => {
+    symbol = expected.rows[y][x]
+    met = undefined.filter(at => at.y == y and at.x == x).map(at => at.heading())
+    headings = model.directions.filter(heading => met.has(heading)).join(" or ")
+    ending: Text = if expected.has_lines_for(symbol) { " heading {headings}" } else { "" }
+    "{y + 1}:{x + 1}: the legend doesn't define {model.name_of(symbol)}{ending}"
+  })
 }
 
 // A reader can only rely on the characters of a warning that are plain to see.
@@ -220,6 +224,47 @@ test "a random grid with a random legend is translated as the model says" (seed:
 
     check(random_grid(edit rng, symbols + [' ', ' ']), legend_text)
   }
+}
+
+// A legend with every form of line, in any order.
+fn random_legend(edit rng: random.Rng, symbols: [Char]) -> Text {
+  var lines = List<Text>()
+  for symbol in symbols {
+    if rng.chance(0.9) { lines.push("{symbol} {random_definition(edit rng)}") }
+    for heading in model.directions {
+      if rng.chance(0.2) {
+        lines.push("{symbol} heading {heading} {random_definition(edit rng)}")
+      }
+    }
+  }
+
+  rng.shuffle(edit lines)
+  lines.join("\n")
+}
+
+test "so is one whose legend has every form of line" (seed: u32) {
+  var rng = random.new(seed)
+  symbols = "ab>/\"é→(\{}".char_list()
+  for _ in 0..5 {
+    legend_text = random_legend(edit rng, symbols)
+    drawing = random_grid(edit rng, symbols + [' ', ' '])
+    check(drawing, legend_text)
+    check(samples.with_any_blanks(edit rng, drawing), legend_text)
+  }
+}
+
+test "a warning ends with each heading in which its cell is reached and undefined" {
+  // The pointer comes to the é heading west, east and south, but never north.
+  warnings_with = ["é heading north stop", "é heading east stop", ""].map(line => {
+    legend_text = "T test south east hot\nv go south\n> go east\n< go west\n{line}"
+    translation_of("TTv\n>é<", legend_text).warnings.join("\n")
+  })
+
+  expect warnings_with == [
+    "2:2: the legend doesn't define é (U+00E9) heading east or south or west",
+    "2:2: the legend doesn't define é (U+00E9) heading south or west",
+    "2:2: the legend doesn't define é (U+00E9)",
+  ]
 }
 
 test "a test can make any two moves, from any direction" {
