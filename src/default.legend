@@ -7,10 +7,14 @@
 //   quote WORDS               begins text that ends at the same symbol, listed after WORDS
 //   do WORDS                  any other action, listed as WORDS
 //   stop                      ends the program
-//   heading DIRECTION MEANING applies only when the pointer arrives heading that way
+//   start DIRECTION           the pointer begins on the first start symbol, heading this way
+//   heading DIRECTION …       any meaning but start, for a pointer that arrives heading this way
 //
 // DIRECTION is north, east, south or west. A symbol may have one plain line, and one for each
 // heading, which overrides the plain one. Where no line applies, the symbol is undefined.
+//
+// The first start symbol is found in reading order, even between quotes, and crossing one does
+// nothing. If the grid has none, the pointer begins at the top left, heading east.
 
 >  go east
 <  go west

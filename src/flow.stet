@@ -4,7 +4,7 @@ part flow_claims
 
 import graph
 import ./gliding { glides, goes_on_to, only_moves }
-import ./pointer { Program, Step, first_step }
+import ./pointer { Program, Step }
 import ./quoting
 import ./tracing { Trace }
 import ./wording

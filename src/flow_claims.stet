@@ -7,7 +7,7 @@ pub spec fn is_flow_of(traced: Trace, nodes: [Node]) -> Bool {
   nodes.size > 0
     and nodes[start].next.size == 1
     and are_steps(traced, nodes)
-    and are_edges_right(traced.program, nodes)
+    and are_edges_right(traced, nodes)
     and (every node in 1..nodes.size { has_every_outcome(traced.program, nodes[node]) })
     and has_each_step_once(traced, nodes)
 }
@@ -24,17 +24,17 @@ spec fn are_steps(traced: Trace, nodes: [Node]) -> Bool {
 }
 
 // A test's first edge is for when its condition holds.
-spec fn are_edges_right(program: Program, nodes: [Node]) -> Bool {
+spec fn are_edges_right(traced: Trace, nodes: [Node]) -> Bool {
   every node in nodes {
     every outcome, next in node.next {
-      nodes.get(next)?.step is some(to) and is_sequel(program, node.step, outcome == 0, to)
+      nodes.get(next)?.step is some(to) and is_sequel(traced, node.step, outcome == 0, to)
     }
   }
 }
 
-spec fn is_sequel(program: Program, from: Step?, holds: Bool, to: Step) -> Bool {
-  step = from else return glides(program, first_step(), to)
-  goes_on_to(program, step, holds, to)
+spec fn is_sequel(traced: Trace, from: Step?, holds: Bool, to: Step) -> Bool {
+  step = from else return glides(traced.program, traced.steps[0], to)
+  goes_on_to(traced.program, step, holds, to)
 }
 
 spec fn has_every_outcome(program: Program, node: Node) -> Bool {
@@ -77,7 +77,7 @@ spec fn Walk.is_sound(self, traced: Trace) -> Bool {
       if is_passed { @node_at[position] is not none }
     })
     and are_steps(traced, @nodes)
-    and are_edges_right(traced.program, @nodes)
+    and are_edges_right(traced, @nodes)
     and has_each_step_once(traced, @nodes)
 }
 

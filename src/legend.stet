@@ -10,10 +10,12 @@ pub type Meaning =
   | stop
   | undefined
 
-// `headed` has the meanings that only apply when the pointer arrives heading one way.
+// `headed` has the meanings that only apply when the pointer arrives heading one way. `starts`
+// has the heading that each start symbol begins with.
 pub type Legend {
   plain: Map<Char, Meaning> = Map(),
   headed: Map<(Char, Direction), Meaning> = Map(),
+  starts: Map<Char, Direction> = Map(),
 }
 
 pub const default_text: Str = embed "default.legend"
@@ -24,8 +26,8 @@ pub table Mistake   | message: Str {
   long_symbol       | "a symbol is one character, with a space after it"
   repeated          | "this symbol is already defined"
   repeated_heading  | "this symbol is already defined for that heading"
-  unknown_kind      | "expected go, mirror, skip, test, quote, do, stop or heading"
-  misplaced         | "a heading can't be followed by another"
+  unknown_kind      | "expected go, mirror, skip, test, quote, do, stop, start or heading"
+  misplaced         | "a heading can't be followed by start or another heading"
   unknown_direction | "expected north, east, south or west"
   unknown_move      | "expected north, east, south, west, left, right, back, ahead or skip"
   unknown_mirror    | "expected a mirror's shape: / \\ | or -"
@@ -38,6 +40,12 @@ pub data BadLine { number: Int, mistake: Mistake }
 pub fn Legend.meaning_of(self, symbol: Char, heading: Direction) -> Meaning {
   if grid.is_blank(symbol) { return :go(:ahead) }
   @headed.get((symbol, heading)) else @plain.get(symbol) else :undefined
+}
+
+// It's none unless this is a start symbol.
+pub fn Legend.start_heading(self, symbol: Char) -> Direction? {
+  if grid.is_blank(symbol) { return none }
+  @starts.get(symbol)
 }
 
 pub fn Legend.has_heading_for(self, symbol: Char) -> Bool {
@@ -81,13 +89,21 @@ fn Legend.add_line(edit self, line: Str) {
 
 fn Legend.define_plain(edit self, symbol: Char, words: [Str]) {
   if @plain.has(symbol) { fail Mistake.repeated }
-  @plain[symbol] = parse_meaning(words)
+  @plain[symbol] = match words {
+    ["start", direction] => {
+      @starts[symbol] = parse_direction(direction)
+      :go(:ahead)  // Crossing a start symbol does nothing.
+    }
+    ["start"] => fail Mistake.unknown_direction
+    ["start", ..] => fail Mistake.extra_words
+    else => parse_meaning(words)
+  }
 }
 
 fn Legend.define_headed(edit self, symbol: Char, words: [Str]) {
   heading = parse_direction(words.first() else fail Mistake.unknown_direction)
   if @headed.has((symbol, heading)) { fail Mistake.repeated_heading }
-  if words.get(1) == "heading" { fail Mistake.misplaced }
+  if words.get(1) is some("start" | "heading") { fail Mistake.misplaced }
   @headed[(symbol, heading)] = parse_meaning(words[1..])
 }
 

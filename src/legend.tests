@@ -41,6 +41,15 @@ test "a symbol is undefined where none of its lines applies" {
   expect meanings_of_a(["a heading south stop"]) == [:undefined, :undefined, :stop, :undefined]
 }
 
+test "a start is a symbol's plain line, and crossing it does nothing" {
+  expect meanings_of_a(["a start north", "a heading west stop"])
+    == [:go(:ahead), :go(:ahead), :go(:ahead), :stop]
+  expect parse("a start north\n{each("a stop", "a start north")}") fails BadLine {
+    number: 2,
+    mistake: :repeated,
+  }
+}
+
 test "a symbol has one line for each heading" {
   expect parse(
     "a heading east stop\nb heading east stop\na stop\na heading east stop"
@@ -72,6 +81,7 @@ fn random_line(edit rng: random.Rng) -> Text {
     "ef skip",
     "g skip 2",
     "h do",
+    "i start north",
     "@ heading west go back",
   ]
   gaps = ["", " ", "  ", " \t ", " \r ", " \u{c} "]
@@ -112,6 +122,11 @@ test "a mistake is reported with its line" {
     ("a go east west", :extra_words),
     ("a skip 2", :extra_words),
     ("a stop now", :extra_words),
+    ("@ start east", :repeated),
+    ("a start", :unknown_direction),
+    ("a start ahead", :unknown_direction),
+    ("a start east now", :extra_words),
+    ("a heading east start east", :misplaced),
     ("a heading", :unknown_direction),
     ("a heading stop", :unknown_direction),
     ("a heading left stop", :unknown_direction),

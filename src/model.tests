@@ -53,6 +53,18 @@ pub fn of(drawing: Str, legend: Str) -> Model {
   Model { rows: drawing.lines().map(line => line.pad_end(width).char_list()), definitions }
 }
 
+pub fn Model.first(self) -> Pointer {
+  for y, row in @rows {
+    for x, symbol in row {
+      if @definitions.get((symbol, "")) is some(["start", heading]) {
+        return Pointer { x, y }.turned(heading)
+      }
+    }
+  }
+
+  Pointer {}
+}
+
 pub fn Model.symbol(self, at: Pointer) -> Char { @rows[at.y][at.x] }
 
 // The legend's words for what happens at this step. There are none for an undefined symbol.
@@ -76,7 +88,7 @@ fn Model.moves(self, at: Pointer) -> List<Text> {
     ["go" | "mirror", move] => [move]
     ["skip"] => ["skip"]
     ["test", if_true, if_false, ..] => [if_true, if_false]
-    ["do" | "quote", ..] => ["ahead"]
+    ["do" | "quote" | "start", ..] => ["ahead"]
     else => []
   }
 }
@@ -88,9 +100,12 @@ pub fn Model.next(self, at: Pointer) -> List<Pointer> {
 }
 
 fn Model.moved(self, at: Pointer, move: Str) -> Pointer {
-  (dx, dy) = (at.dx, at.dy)
+  if move == "skip" { @forward(@forward(at)) } else { @forward(at.turned(move)) }
+}
+
+fn Pointer.turned(self, move: Str) -> Pointer {
+  (dx, dy) = (@dx, @dy)
   heading: (Int, Int) = match move {
-    "skip" => return @forward(@forward(at))
     "ahead" => (dx, dy)
     "east" => (1, 0)
     "west" => (-1, 0)
@@ -106,11 +121,11 @@ fn Model.moved(self, at: Pointer, move: Str) -> Pointer {
     else => panic("a test's legend has an unknown move")
   }
 
-  @forward(Pointer { ..at, dx: heading.0, dy: heading.1 })
+  Pointer { ..self, dx: heading.0, dy: heading.1 }
 }
 
 pub fn Model.reachable(self) -> Set<Pointer> {
-  var found = Set<Pointer>(), pending: List<Pointer> = [Pointer {}]
+  var found = Set<Pointer>(), pending: List<Pointer> = [@first()]
   while pending.pop() is some(at) {
     if found.add(at) { pending.append(@next(at)) }
   }
@@ -134,7 +149,7 @@ pub fn Model.listed_as(self, at: Pointer) -> Text? {
   symbol = @symbol(at)
   definition = @definition(at)
   words: Text = match definition {
-    ["go" | "mirror" | "skip", ..] => return none
+    ["go" | "mirror" | "skip" | "start", ..] => return none
     ["do", ..] => definition[1..].join(" ")
     ["test", ..] => definition[3..].join(" ")
     ["quote", ..] => "{definition[1..].join(" ")} {symbol}{@quoted_after(at)}{symbol}"

@@ -13,7 +13,40 @@ pub Step is Shown {
   fn text(self) -> Text { "{@cell} {@heading.arrow}" }
 }
 
-pub fn first_step() -> Step { Step { cell: Cell { row: 0, column: 0 }, heading: :east } }
+pub fn Program.first_step(self) -> Step {
+  claim @begins_with(result)
+  claim terminates
+  claim never panics
+
+  for row, symbols in @grid.rows {
+    for column, symbol in symbols {
+      heading = @legend.start_heading(symbol) else continue
+      return Step { cell: Cell { row, column }, heading }
+    }
+  }
+
+  Step { cell: Cell { row: 0, column: 0 }, heading: :east }
+}
+
+// The pointer begins on the first start symbol in reading order, or else at the top left.
+pub spec fn Program.begins_with(self, step: Step) -> Bool {
+  @grid.has(step.cell)
+    and step.quote is none
+    and if @start_at(step.cell) is some(heading) {
+      step.heading == heading and every cell: Cell {
+        if (cell.row, cell.column) < (step.cell.row, step.cell.column) { @start_at(cell) is none }
+      }
+    } else {
+      step.cell.row == 0
+        and step.cell.column == 0
+        and step.heading is :east
+        and every cell: Cell { @start_at(cell) is none }
+    }
+}
+
+pub spec fn Program.start_at(self, cell: Cell) -> Direction? {
+  if @grid.has(cell) { @legend.start_heading(@grid.symbol_at(cell)) } else { none }
+}
 
 // Inside quotes a symbol is only text, so the pointer just goes ahead.
 pub fn Program.meaning_at(self, step: Step) -> Meaning {

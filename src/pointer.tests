@@ -1,8 +1,12 @@
+import ./grid
+import ./legend
 import ./samples { program_of }
+
+const top_left = Step { cell: Cell { row: 0, column: 0 }, heading: :east }
 
 // The steps that can follow the top left cell.
 fn after(drawing: Str, heading: Direction = :east, quote: Char? = none) -> Text {
-  next = program_of(drawing).next_steps(Step { ..first_step(), heading, quote })
+  next = program_of(drawing).next_steps(Step { ..top_left, heading, quote })
   next.map(step => if step.quote is some(end) { "{step} {end}" } else { "{step}" }).join(", ")
 }
 
@@ -28,13 +32,26 @@ test "a test has two outcomes, and the true one is first" {
 
 test "a skip jumps over one cell" {
   expect after("#12") == "1:3 →"
-  expect program_of(each("#12", "?12")).skipped_cell(first_step()) == Cell { row: 0, column: 1 }
-  expect program_of("_12").skipped_cell(first_step()) is none
-  expect program_of("#12").skipped_cell(Step { ..first_step(), quote: '"' }) is none
+  expect program_of(each("#12", "?12")).skipped_cell(top_left) == Cell { row: 0, column: 1 }
+  expect program_of("_12").skipped_cell(top_left) is none
+  expect program_of("#12").skipped_cell(Step { ..top_left, quote: '"' }) is none
 }
 
 test "only the symbol that began a text ends it" {
   expect after("\"12") == "1:2 → \""
   expect after("\"12", quote: '"') == "1:2 →"
   expect after(each("'12", "@12", "v12", "#12", "_12", "x12"), quote: '"') == "1:2 → \""
+}
+
+fn start_of(drawing: Str) -> Text {
+  meanings = legend.parse("S start south\nW start west\n' quote say")
+  "{Program { grid: grid.parse(drawing), legend: meanings }.first_step()}"
+}
+
+test start_of {
+  "  \n S"    => "2:2 ↓"
+  " WS"       => "1:2 ←"
+  "\n  W\nS"  => "2:3 ←"
+  "'S'\nW"    => "1:2 ↓"
+  "\n 'none'" => "1:1 →"
 }

@@ -1,6 +1,6 @@
 // Finds every step that the pointer can reach, whichever way the tests come out.
 import ./grid { Grid }
-import ./pointer { Program, Step, first_step }
+import ./pointer { Program, Step }
 
 // `positions` says where each step is in `steps`.
 pub type Trace {
@@ -8,7 +8,7 @@ pub type Trace {
   pub readonly steps: List<Step>,
   positions: Map<Step, Size>,
 }
-  claim @steps.size > 0 and @steps[0] == first_step()
+  claim @steps.size > 0 and @program.begins_with(@steps[0])
   claim every step in @steps { @program.grid.has(step.cell) }
   claim is_indexed(@steps, @positions)
   claim is_followed(@program, @steps, @steps.size)
@@ -39,8 +39,9 @@ spec fn is_reached_in_order(program: Program, steps: [Step]) -> Bool {
 pub fn follow(take program: Program) -> Trace {
   claim identical(result.program, old program)
 
-  var steps: List<Step> = [first_step()], positions = Map<Step, Size>(), done = 0
-  positions[first_step()] = 0
+  first = program.first_step()
+  var steps: List<Step> = [first], positions = Map<Step, Size>(), done = 0
+  positions[first] = 0
   while done < steps.size {
     // No step is there twice, none that follows a finished one is missing, and each can be reached.
     invariant is_indexed(steps, positions)
@@ -89,7 +90,7 @@ proof fn steps_are_finite(drawn: Grid, steps: [Step], positions: Map<Step, Size>
 // A way that the pointer can travel from the beginning, with either outcome at each test.
 pub spec fn is_path(program: Program, path: [Step]) -> Bool {
   path.size > 0
-    and path[0] == first_step()
+    and program.begins_with(path[0])
     and every i in 1..path.size { program.leads_to(path[i - 1], path[i]) }
 }
 

@@ -29,7 +29,8 @@ fn check_steps(expected: Model, printed: Reader) {
 
 // Runs the grid and the listing side by side, both ways at each test.
 fn check_paths(expected: Model, printed: Reader) {
-  var pending: List<(Pointer, Int)> = [(Pointer {}, printed.first())], seen = Set<(Pointer, Int)>()
+  var pending: List<(Pointer, Int)> = [(expected.first(), printed.first())]
+  var seen = Set<(Pointer, Int)>()
   while pending.pop() is some((at, row)) {
     if not seen.add((at, row)) { continue }
     if expected.listed_as(at) is some(step) {
@@ -230,7 +231,12 @@ test "a random grid with a random legend is translated as the model says" (seed:
 fn random_legend(edit rng: random.Rng, symbols: [Char]) -> Text {
   var lines = List<Text>()
   for symbol in symbols {
-    if rng.chance(0.9) { lines.push("{symbol} {random_definition(edit rng)}") }
+    if rng.chance(0.1) {
+      lines.push("{symbol} start {pick(edit rng, model.directions)}")
+    } else if rng.chance(0.9) {
+      lines.push("{symbol} {random_definition(edit rng)}")
+    }
+
     for heading in model.directions {
       if rng.chance(0.2) {
         lines.push("{symbol} heading {heading} {random_definition(edit rng)}")
@@ -251,6 +257,11 @@ test "so is one whose legend has every form of line" (seed: u32) {
     check(drawing, legend_text)
     check(samples.with_any_blanks(edit rng, drawing), legend_text)
   }
+}
+
+test "the pointer begins as if it had arrived on the start symbol" {
+  legend_text = "S start west\nS heading west do ring\n@ stop"
+  expect translation_of("@SS", legend_text).listing == "1:2 ←  ring\n1:1 ←  stop\n"
 }
 
 test "a warning ends with each heading in which its cell is reached and undefined" {
