@@ -15,6 +15,11 @@
 //
 // The first start symbol is found in reading order, even between quotes, and crossing one does
 // nothing. If the grid has none, the pointer begins at the top left, heading east.
+//
+// One line, anywhere, may say what happens at the edges of the grid.
+//
+//   edges wrap                opposite edges are joined, which is the default
+//   edges stop                leaving the grid ends the program
 
 >  go east
 <  go west

@@ -67,11 +67,11 @@ pub fn to_graph(nodes: [Node]) -> graph.Graph {
 
 // What the listing says for a step. It's none for a step that only moves the pointer.
 fn text_at(program: Program, step: Step) -> Text? {
-  require program.grid.has(step.cell)
   claim (result is none) == only_moves(program, step)
   claim if result is some(text) { says(program, step, text) }
   claim never panics
 
+  if not program.grid.has(step.cell) { return "stop: off the edge" }
   symbol = program.grid.symbol_at(step.cell)
   match program.meaning_at(step) {
     :go(_) => none

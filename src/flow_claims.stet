@@ -54,7 +54,7 @@ spec fn has_each_step_once(traced: Trace, nodes: [Node]) -> Bool {
 spec fn says(program: Program, step: Step, text: Str) -> Bool {
   opaque
 
-  if not program.grid.has(step.cell) { return false }
+  if not program.grid.has(step.cell) { return text == "stop: off the edge" }
   if only_moves(program, step) { return text == "do nothing" }
   symbol = program.grid.symbol_at(step.cell)
   match program.legend.meaning_of(symbol, step.heading) {

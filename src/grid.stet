@@ -1,8 +1,11 @@
 // The drawn program: a rectangle of symbols, one to a cell.
 import unicode
 
-// Rows and columns count from 0 here, and from 1 wherever they are shown.
-pub data Cell { row: Size, column: Size }
+// Rows and columns count from 0 here, and from 1 wherever they are shown. A pointer that leaves the
+// grid is at -1, or at one past the last.
+pub type Coordinate = Int where -1 <= it <= Size.largest()
+
+pub data Cell { row: Coordinate, column: Coordinate }
 
 pub Cell is Shown {
   fn text(self) -> Text { "{@row + 1}:{@column + 1}" }
@@ -57,7 +60,9 @@ pub fn parse(text: Str) -> Grid {
 
 pub fn Grid.height(self) -> Size { @rows.size }
 
-pub fn Grid.has(self, cell: Cell) -> Bool { cell.row < @height() and cell.column < @width }
+pub fn Grid.has(self, cell: Cell) -> Bool {
+  0 <= cell.row < @height() and 0 <= cell.column < @width
+}
 
 // The cells past the end of a short row are blank.
 pub fn Grid.symbol_at(self, cell: Cell) -> Char {

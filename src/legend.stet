@@ -10,12 +10,15 @@ pub type Meaning =
   | stop
   | undefined
 
+pub type Edges = wrap | stop
+
 // `headed` has the meanings that only apply when the pointer arrives heading one way. `starts`
 // has the heading that each start symbol begins with.
 pub type Legend {
   plain: Map<Char, Meaning> = Map(),
   headed: Map<(Char, Direction), Meaning> = Map(),
   starts: Map<Char, Direction> = Map(),
+  edges: Edges? = none,
 }
 
 pub const default_text: Str = embed "default.legend"
@@ -26,6 +29,8 @@ pub table Mistake   | message: Str {
   long_symbol       | "a symbol is one character, with a space after it"
   repeated          | "this symbol is already defined"
   repeated_heading  | "this symbol is already defined for that heading"
+  repeated_edges    | "the edges are already set"
+  unknown_edges     | "expected stop or wrap"
   unknown_kind      | "expected go, mirror, skip, test, quote, do, stop, start or heading"
   misplaced         | "a heading can't be followed by start or another heading"
   unknown_direction | "expected north, east, south or west"
@@ -41,6 +46,8 @@ pub fn Legend.meaning_of(self, symbol: Char, heading: Direction) -> Meaning {
   if grid.is_blank(symbol) { return :go(:ahead) }
   @headed.get((symbol, heading)) else @plain.get(symbol) else :undefined
 }
+
+pub fn Legend.wraps(self) -> Bool { @edges != :stop }
 
 // It's none unless this is a start symbol.
 pub fn Legend.start_heading(self, symbol: Char) -> Direction? {
@@ -79,12 +86,21 @@ fn Legend.add_line(edit self, line: Str) {
   if first.starts_with("//") { return }
   if words.any(word => word.chars.any(c => c.is_unsafe_to_print())) { fail Mistake.unprintable }
 
+  if first == "edges" { return @set_edges(words[1..]) }
+
   [symbol] = first.char_list() else fail Mistake.long_symbol
   if words.get(1) == "heading" {
     @define_headed(symbol, words[2..])
   } else {
     @define_plain(symbol, words[1..])
   }
+}
+
+fn Legend.set_edges(edit self, words: [Str]) {
+  if @edges is not none { fail Mistake.repeated_edges }
+  word = words.first() else fail Mistake.unknown_edges
+  @edges = Edges.from_name(word) else fail Mistake.unknown_edges
+  if words.size > 1 { fail Mistake.extra_words }
 }
 
 fn Legend.define_plain(edit self, symbol: Char, words: [Str]) {

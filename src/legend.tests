@@ -50,6 +50,15 @@ test "a start is a symbol's plain line, and crossing it does nothing" {
   }
 }
 
+test "the edges wrap unless a line says that they stop, and there's one such line at most" {
+  expect parse("@ stop").wraps() and parse("edges wrap").wraps()
+  expect not parse("a skip\n edges  stop\n@ stop").wraps()
+  expect parse("edges {each("stop", "wrap")}\n@ stop\nedges {each("stop", "wrap")}") fails BadLine {
+    number: 3,
+    mistake: :repeated_edges,
+  }
+}
+
 test "a symbol has one line for each heading" {
   expect parse(
     "a heading east stop\nb heading east stop\na stop\na heading east stop"
@@ -81,6 +90,7 @@ fn random_line(edit rng: random.Rng) -> Text {
     "ef skip",
     "g skip 2",
     "h do",
+    "edges stop",
     "i start north",
     "@ heading west go back",
   ]
@@ -127,6 +137,11 @@ test "a mistake is reported with its line" {
     ("a start ahead", :unknown_direction),
     ("a start east now", :extra_words),
     ("a heading east start east", :misplaced),
+    ("edges", :unknown_edges),
+    ("edges bounce", :unknown_edges),
+    ("edges stop now", :extra_words),
+    ("Edges stop", :long_symbol),
+    ("a edges stop", :unknown_kind),
     ("a heading", :unknown_direction),
     ("a heading stop", :unknown_direction),
     ("a heading left stop", :unknown_direction),

@@ -304,3 +304,70 @@ test "a symbol can mean something else for one heading" with scenarios {
     expect run_with(lines, "Tav\n@TTT@\n") == CommandResult { stdout: expected }
   })
 }
+
+test "a SNUSP program begins at its $, and ends by leaving the grid" with scenarios {
+  with_tool(() => {
+    lines: List<Str> = [
+      "$ start east",
+      "/ mirror /",
+      "\\ mirror \\",
+      "! skip",
+      "? test skip ahead cell = 0",
+      "+ do increment",
+      "- do decrement",
+      ". do print",
+      "edges stop",
+    ]
+    expected = """
+       2:3 →  increment
+       2:4 →  increment
+       2:7 →  while not (cell = 0) \{
+       1:7 ←    decrement
+              }
+       2:9 →  print
+      2:11 →  stop: off the edge
+
+      Map: 0 unused symbols  (X unused, . used, ~ only skipped)
+        1234567890
+      1      ...          /-\\
+      2  .........    $++!\\?/.$
+
+      """
+    expect run_with(lines, "     /-\\\n $++!\\?/.$\n") == CommandResult { stdout: expected }
+  })
+}
+
+test "a skip or a text ends at an edge that stops" with scenarios {
+  with_tool(() => {
+    lines: List<Str> = [
+      "edges stop",
+      "S start north",
+      "\" quote say",
+      "# skip",
+      "_ test east west hot",
+      "@ stop",
+    ]
+    expected = """
+      1:3 ↑  if not hot \{
+      1:0 ←    stop: off the edge
+             }
+      1:4 →  say "hi
+      1:7 →  stop: off the edge
+
+      Map: 1 unused symbol  (X unused, . used, ~ only skipped)
+        123456
+      1 ~.....   @#_"hi
+      2   .        S
+      3 X        S
+
+      """
+    expect run_with(lines, "@#_\"hi\n  S\nS\n") == CommandResult { stdout: expected }
+  })
+}
+
+test "a second line for the edges is refused" with scenarios {
+  with_tool(() => {
+    expect run_with(["edges stop", "@ heading east stop", "@ stop", "edges stop"], "@\n")
+      == refusal("my.legend: line 4: the edges are already set")
+  })
+}

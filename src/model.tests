@@ -35,22 +35,27 @@ pub data Pointer { x: Int = 0, y: Int = 0, dx: Int = 1, dy: Int = 0, quote: Char
 
 // `definitions` has the words of each meaning in the legend, by its symbol and its heading. A plain
 // line's heading is "".
-pub type Model { pub readonly rows: List<List<Char>>, definitions: Map<(Char, Text), List<Text>> }
+pub type Model {
+  pub readonly rows: List<List<Char>>,
+  definitions: Map<(Char, Text), List<Text>>,
+  wraps: Bool,
+}
 
 // The rows are filled out to one length.
 pub fn of(drawing: Str, legend: Str) -> Model {
   width = drawing.lines().map(line => line.char_count()).max() else 0
-  var definitions = Map<(Char, Text), List<Text>>()
+  var definitions = Map<(Char, Text), List<Text>>(), wraps = true
   for line in legend.lines() {
     (symbol, words) = (line.char_list()[0], line.words().map(word => "{word}"))
     match words {
+      ["edges", edges] => wraps = edges == "wrap"
       [_, "heading", heading, ..] => definitions[(symbol, heading)] = words[3..]
       else => definitions[(symbol, "")] = words[1..]
     }
   }
 
   for blank in blanks { definitions[(blank, "")] = ["go", "ahead"] }
-  Model { rows: drawing.lines().map(line => line.pad_end(width).char_list()), definitions }
+  Model { rows: drawing.lines().map(line => line.pad_end(width).char_list()), definitions, wraps }
 }
 
 pub fn Model.first(self) -> Pointer {
@@ -65,10 +70,13 @@ pub fn Model.first(self) -> Pointer {
   Pointer {}
 }
 
+pub fn Model.has(self, at: Pointer) -> Bool { @rows.get(at.y)?.get(at.x) is not none }
+
 pub fn Model.symbol(self, at: Pointer) -> Char { @rows[at.y][at.x] }
 
 // The legend's words for what happens at this step. There are none for an undefined symbol.
 pub fn Model.definition(self, at: Pointer) -> List<Text> {
+  if not @has(at) { return ["off"] }
   if at.quote is not none { return ["go", "ahead"] }
   @definitions.get((@symbol(at), at.heading())) else @definitions.get((@symbol(at), "")) else []
 }
@@ -78,6 +86,12 @@ pub fn Model.has_lines_for(self, symbol: Char) -> Bool {
 }
 
 fn Model.forward(self, at: Pointer) -> Pointer {
+  if not @wraps {
+    if not @has(at) { return at }
+    ahead = Pointer { ..at, x: at.x + at.dx, y: at.y + at.dy }
+    return if @has(ahead) { ahead } else { Pointer { ..ahead, quote: none } }
+  }
+
   (width, height) = (@rows[0].size, @rows.size)
   Pointer { ..at, x: (at.x + at.dx + width) % width, y: (at.y + at.dy + height) % height }
 }
@@ -94,6 +108,7 @@ fn Model.moves(self, at: Pointer) -> List<Text> {
 }
 
 pub fn Model.next(self, at: Pointer) -> List<Pointer> {
+  if not @has(at) { return [] }
   if at.quote == @symbol(at) { return [@forward(Pointer { ..at, quote: none })] }
   if @definition(at) is ["quote", ..] { return [@forward(Pointer { ..at, quote: @symbol(at) })] }
   @moves(at).map(move => @moved(at, move))
@@ -146,13 +161,14 @@ pub fn Pointer.margin(self) -> Text {
 
 // What a listing should say for this step, or none if it only moves.
 pub fn Model.listed_as(self, at: Pointer) -> Text? {
+  if not @has(at) { return "{at.margin()} stop: off the edge" }
   symbol = @symbol(at)
   definition = @definition(at)
   words: Text = match definition {
     ["go" | "mirror" | "skip" | "start", ..] => return none
     ["do", ..] => definition[1..].join(" ")
     ["test", ..] => definition[3..].join(" ")
-    ["quote", ..] => "{definition[1..].join(" ")} {symbol}{@quoted_after(at)}{symbol}"
+    ["quote", ..] => "{definition[1..].join(" ")} {symbol}{@quoted_after(at)}"
     ["stop"] => "stop"
     else => "fail: undefined symbol {symbol}"
   }
@@ -162,8 +178,9 @@ pub fn Model.listed_as(self, at: Pointer) -> Text? {
 
 fn Model.quoted_after(self, opening: Pointer) -> Text {
   var text = "", at = @forward(opening)
-  while @symbol(at) != @symbol(opening) {
+  while @has(at) {
     text.push_char(@symbol(at))
+    if @symbol(at) == @symbol(opening) { break }
     at = @forward(at)
   }
 
@@ -182,10 +199,10 @@ pub fn name_of(symbol: Char) -> Text {
 // The rows of marks that a map should have.
 pub fn Model.marks(self) -> List<List<Char>> {
   var marks = @rows.map(row => row.map(symbol => if blanks.has(symbol) { Char(' ') } else { 'X' }))
-  steps = @reachable()
+  steps = @reachable().keys().filter(at => @has(at))
   for at in steps {
     over = @forward(at)
-    if @moves(at).has("skip") { marks[over.y][over.x] = '~' }
+    if @moves(at).has("skip") and @has(over) { marks[over.y][over.x] = '~' }
   }
 
   for at in steps { marks[at.y][at.x] = '.' }

@@ -6,7 +6,8 @@ import ./moves { Direction, Move }
 pub data Program { grid: Grid, legend: Legend }
 
 // The pointer on a cell, before it obeys that cell. `heading` is the direction that it arrived in.
-// Inside quoted text, `quote` is the symbol that will end the text.
+// Inside quoted text, `quote` is the symbol that will end the text. If the edges stop, `cell` may
+// be just outside the grid.
 pub data Step { cell: Cell, heading: Direction, quote: Char? = none }
 
 pub Step is Shown {
@@ -48,10 +49,9 @@ pub spec fn Program.start_at(self, cell: Cell) -> Direction? {
   if @grid.has(cell) { @legend.start_heading(@grid.symbol_at(cell)) } else { none }
 }
 
-// Inside quotes a symbol is only text, so the pointer just goes ahead.
+// Inside quotes a symbol is only text, so the pointer just goes ahead. Outside the grid, it stops.
 pub fn Program.meaning_at(self, step: Step) -> Meaning {
-  require @grid.has(step.cell)
-
+  if not @grid.has(step.cell) { return :stop }
   if step.quote is not none { return :go(:ahead) }
   @legend.meaning_of(@grid.symbol_at(step.cell), step.heading)
 }
@@ -62,16 +62,15 @@ pub spec fn Program.goes_to(self, from: Step, holds: Bool, to: Step) -> Bool {
   if not @grid.has(from.cell) { return false }
   symbol = @grid.symbol_at(from.cell)
   if from.quote is some(closing) {
-    return is_move(@grid, from, :ahead, to)
-      and if symbol == closing { to.quote is none } else { to.quote == closing }
+    return @is_move(from, :ahead, to, quote: if symbol == closing { none } else { closing })
   }
 
   match @legend.meaning_of(symbol, from.heading) {
-    :go(move) => to.quote is none and is_move(@grid, from, move, to)
-    :action(_) => to.quote is none and is_move(@grid, from, :ahead, to)
+    :go(move) => @is_move(from, move, to, quote: none)
+    :action(_) => @is_move(from, :ahead, to, quote: none)
     :test(if_true, if_false, _) =>
-      to.quote is none and is_move(@grid, from, if holds { if_true } else { if_false }, to)
-    :quote(_) => to.quote == symbol and is_move(@grid, from, :ahead, to)
+      @is_move(from, if holds { if_true } else { if_false }, to, quote: none)
+    :quote(_) => @is_move(from, :ahead, to, quote: symbol)
     :stop | :undefined => false
   }
 }
@@ -91,26 +90,40 @@ pub spec fn Program.outcome_count(self, step: Step) -> Int {
   }
 }
 
-spec fn is_move(drawn: Grid, from: Step, move: Move, to: Step) -> Bool {
-  require drawn.has(from.cell)
+// A skip or a text that leaves the grid ends at the first place outside it.
+spec fn Program.is_move(self, from: Step, move: Move, to: Step, quote: Char?) -> Bool {
+  require @grid.has(from.cell)
 
-  ahead = cell_beyond(drawn, from.cell, to.heading)
+  ahead = @cell_beyond(from.cell, to.heading)
+  is_jump = move is :skip and @grid.has(ahead)
   move.sends(from.heading, to.heading)
-    and to.cell == if move is :skip { cell_beyond(drawn, ahead, to.heading) } else { ahead }
+    and to.cell == (if is_jump { @cell_beyond(ahead, to.heading) } else { ahead })
+    and to.quote == if @grid.has(to.cell) { quote } else { none }
 }
 
-// North is up the page. A pointer that leaves at one edge comes back in at the opposite one.
-spec fn cell_beyond(drawn: Grid, cell: Cell, heading: Direction) -> Cell {
-  require drawn.has(cell)
-  claim drawn.has(result)
+// North is up the page. If the edges wrap, a pointer that leaves at one comes back in at the
+// opposite one.
+spec fn Program.cell_beyond(self, cell: Cell, heading: Direction) -> Cell {
+  require @grid.has(cell)
+  claim if @legend.wraps() { @grid.has(result) }
 
-  (last_row, last_column) = (drawn.height() - 1, drawn.width - 1)
+  (row, column) = (cell.row, cell.column)
+  (last_row, last_column) = (@grid.height() - 1, @grid.width - 1)
+  wraps = @legend.wraps()
   match heading {
-    :north => Cell { ..cell, row: if cell.row == 0 { last_row } else { cell.row - 1 } }
-    :south => Cell { ..cell, row: if cell.row == last_row { 0 } else { cell.row + 1 } }
-    :west => Cell { ..cell, column: if cell.column == 0 { last_column } else { cell.column - 1 } }
-    :east => Cell { ..cell, column: if cell.column == last_column { 0 } else { cell.column + 1 } }
+    :north => Cell { column, row: if wraps and row == 0 { last_row } else { row - 1 } }
+    :south => Cell { column, row: if wraps and row == last_row { 0 } else { row + 1 } }
+    :west => Cell { row, column: if wraps and column == 0 { last_column } else { column - 1 } }
+    :east => Cell { row, column: if wraps and column == last_column { 0 } else { column + 1 } }
   }
+}
+
+// The pointer is in the grid, or has just left it at an edge that stops.
+pub spec fn Program.is_in_bounds(self, step: Step) -> Bool {
+  (row, column) =
+    (step.cell.row - step.heading.row_step, step.cell.column - step.heading.column_step)
+  has_just_left = 0 <= row < @grid.height() and 0 <= column < @grid.width and step.quote is none
+  @grid.has(step.cell) or (has_just_left and not @legend.wraps())
 }
 
 // Whether the pointer can jump over `cell` as it leaves this step.
@@ -118,7 +131,8 @@ pub spec fn Program.jumps_over(self, step: Step, cell: Cell) -> Bool {
   @grid.has(step.cell)
     and step.quote is none
     and can_skip(@legend.meaning_of(@grid.symbol_at(step.cell), step.heading))
-    and cell == cell_beyond(@grid, step.cell, step.heading)
+    and cell == @cell_beyond(step.cell, step.heading)
+    and @grid.has(cell)
 }
 
 spec fn can_skip(meaning: Meaning) -> Bool {
@@ -126,8 +140,7 @@ spec fn can_skip(meaning: Meaning) -> Bool {
 }
 
 pub fn Program.next_steps(self, step: Step) -> List<Step> {
-  require @grid.has(step.cell)
-  claim every next in result { @grid.has(next.cell) and @leads_to(step, next) }
+  claim every next in result { @is_in_bounds(next) and @leads_to(step, next) }
   claim every next: Step {
     if @leads_to(step, next) { result.has(next) }
   }
@@ -138,8 +151,11 @@ pub fn Program.next_steps(self, step: Step) -> List<Step> {
 
   // A test never loses an outcome, and quoted text never turns, tests or stops.
   claim result.size == @outcome_count(step)
-  claim if step.quote is not none { result.size == 1 and result[0].heading == step.heading }
+  claim if @grid.has(step.cell) and step.quote is not none {
+    result.size == 1 and result[0].heading == step.heading
+  }
 
+  if not @grid.has(step.cell) { return [] }
   symbol = @grid.symbol_at(step.cell)
   meaning = @meaning_at(step)
   quote: Char? = if meaning is :quote(_) {
@@ -152,19 +168,21 @@ pub fn Program.next_steps(self, step: Step) -> List<Step> {
 
   moves_of(meaning).map(move => {
     heading = move.heading_after(step.heading)
-    ahead = neighbor(@grid, step.cell, heading)
-    cell = if move is :skip { neighbor(@grid, ahead, heading) } else { ahead }
-    Step { cell, heading, quote }
+    ahead = @neighbor(step.cell, heading)
+    cell = if move is :skip and @grid.has(ahead) { @neighbor(ahead, heading) } else { ahead }
+
+    // The edge ends a text, so that each place outside the grid is just one step.
+    Step { cell, heading, quote: if @grid.has(cell) { quote } else { none } }
   })
 }
 
 // The cell that the pointer jumps over, if it can skip at this step.
 pub fn Program.skipped_cell(self, step: Step) -> Cell? {
-  require @grid.has(step.cell)
   claim every cell: Cell { @jumps_over(step, cell) == (result == cell) }
 
   if not moves_of(@meaning_at(step)).has(:skip) { return none }
-  neighbor(@grid, step.cell, step.heading)
+  ahead = @neighbor(step.cell, step.heading)
+  if @grid.has(ahead) { ahead } else { none }
 }
 
 fn moves_of(meaning: Meaning) -> List<Move> {
@@ -176,12 +194,11 @@ fn moves_of(meaning: Meaning) -> List<Move> {
   }
 }
 
-fn neighbor(drawn: Grid, cell: Cell, heading: Direction) -> Cell {
-  require drawn.has(cell)
-  claim result == cell_beyond(drawn, cell, heading)
+fn Program.neighbor(self, cell: Cell, heading: Direction) -> Cell {
+  require @grid.has(cell)
+  claim result == @cell_beyond(cell, heading)
 
-  Cell {
-    row: (cell.row + heading.row_step).floor_mod(drawn.height()),
-    column: (cell.column + heading.column_step).floor_mod(drawn.width),
-  }
+  (row, column) = (cell.row + heading.row_step, cell.column + heading.column_step)
+  if not @legend.wraps() { return Cell { row, column } }
+  Cell { row: row.floor_mod(@grid.height()), column: column.floor_mod(@grid.width) }
 }

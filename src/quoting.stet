@@ -3,12 +3,23 @@ import ./gliding { Route }
 import ./grid { Cell, Grid }
 import ./pointer { Program, Step }
 
-// `symbols` are on the steps that follow `opening`, up to the first that has its symbol again.
+// `symbols` are on the steps that follow `opening`, up to the first that has its symbol again, or
+// else up to the edge where the pointer leaves.
 pub spec fn is_quoted(program: Program, opening: Step, symbols: [Char]) -> Bool {
-  program.grid.has(opening.cell)
-    and symbols.find(program.grid.symbol_at(opening.cell)) is some(closing)
-    and closing == symbols.size - 1
-    and any route: Route { spells(program, opening, route, symbols) }
+  program.grid.has(opening.cell) and any route: Route {
+    spells(program, opening, route, symbols)
+      and if symbols.find(program.grid.symbol_at(opening.cell)) is some(closing) {
+        closing == symbols.size - 1
+      } else {
+        leaves_after(program, route.steps.last() else opening)
+      }
+  }
+}
+
+spec fn leaves_after(program: Program, step: Step) -> Bool {
+  any next: Step {
+    program.leads_to(step, next) and not program.grid.has(next.cell)
+  }
 }
 
 spec fn spells(program: Program, opening: Step, route: Route, symbols: [Char]) -> Bool {
@@ -19,7 +30,8 @@ spec fn spells(program: Program, opening: Step, route: Route, symbols: [Char]) -
   }
 }
 
-// The symbols after an opening quote, up to and including the closing one.
+// The symbols after an opening quote, up to and including the closing one, if that comes before the
+// pointer leaves the grid.
 pub fn text_after(program: Program, opening: Step) -> List<Char> {
   require program.grid.has(opening.cell)
   proved require program.meaning_at(opening) is :quote(_)
@@ -30,12 +42,12 @@ pub fn text_after(program: Program, opening: Step) -> List<Char> {
   quote = program.grid.symbol_at(opening.cell)
   var symbols = List<Char>(), step = program.next_steps(opening)[0]
   spec var route = Route { steps: [] }
-  loop {
-    invariant program.grid.has(step.cell) and step.quote == quote and is_in_line(opening, step)
+  while program.grid.has(step.cell) {
+    invariant if program.grid.has(step.cell) { step.quote == quote and is_in_line(opening, step) }
     invariant spells(program, opening, route, symbols) and not symbols.has(quote)
     invariant program.leads_to(route.steps.last() else opening, step)
 
-    // Quoted text runs straight, so it ends at its own opening quote if not before.
+    // Quoted text runs straight, so it ends at the edge or its own opening quote if not before.
     decreases cells_until(program.grid, step, opening.cell)
 
     symbol = program.grid.symbol_at(step.cell)
@@ -44,6 +56,8 @@ pub fn text_after(program: Program, opening: Step) -> List<Char> {
     if symbol == quote { return symbols }
     step = program.next_steps(step)[0]
   }
+
+  symbols
 }
 
 spec fn is_in_line(opening: Step, step: Step) -> Bool {
@@ -56,6 +70,7 @@ spec fn is_in_line(opening: Step, step: Step) -> Bool {
 }
 
 spec fn cells_until(drawn: Grid, step: Step, goal: Cell) -> Int {
+  if not drawn.has(step.cell) { return 0 }
   (ahead, around) = match step.heading {
     :east => (goal.column - step.cell.column, drawn.width)
     :west => (step.cell.column - goal.column, drawn.width)
@@ -63,5 +78,5 @@ spec fn cells_until(drawn: Grid, step: Step, goal: Cell) -> Int {
     :north => (step.cell.row - goal.row, drawn.height())
   }
 
-  if ahead < 0 { ahead + around } else { ahead }
+  1 + if ahead < 0 { ahead + around } else { ahead }
 }

@@ -13,7 +13,7 @@ pub fn read(listing: Str) -> Reader {
     words = line.words().list()
     margin_size = if words.size > 1 and "↑→↓←".contains(words[1]) { 2 } else { 0 }
     margin = words[..margin_size].join(" ")
-    code = line.trim().trim_prefix(margin).trim()
+    code = line.trim_start().trim_prefix(margin).trim_start()
     for piece in pieces_of(code) {
       parent = open.last() else -1
       if piece.starts_with("}") { rows[open.pop() else panic("a stray brace")].end = rows.size }
@@ -69,15 +69,15 @@ pub fn Reader.step_at(self, at: Int) -> Text {
   row = @rows[at]
   words: Text = if row.condition() is some((text, _)) { text } else { row.code }
   if words.strip_prefix("`")?.cut_last('`') is some((inside, some(after))) {
-    return "{row.margin} {inside}{after}".trim()
+    return "{row.margin} {inside}{after}".trim_start()
   }
 
-  "{row.margin} {words}".trim()
+  "{row.margin} {words}".trim_start()
 }
 
 pub fn Reader.is_idle(self, at: Int) -> Bool { @rows[at].code == "do nothing" }
 
-pub fn Reader.is_end(self, at: Int) -> Bool { @rows[at].keyword() is "stop" | "fail:" }
+pub fn Reader.is_end(self, at: Int) -> Bool { @rows[at].keyword() is "stop" | "stop:" | "fail:" }
 
 // The steps that do something.
 pub fn Reader.all_steps(self) -> List<Text> {

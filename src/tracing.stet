@@ -9,7 +9,7 @@ pub type Trace {
   positions: Map<Step, Size>,
 }
   claim @steps.size > 0 and @program.begins_with(@steps[0])
-  claim every step in @steps { @program.grid.has(step.cell) }
+  claim every step in @steps { @program.is_in_bounds(step) }
   claim is_indexed(@steps, @positions)
   claim is_followed(@program, @steps, @steps.size)
   claim is_reached_in_order(@program, @steps)
@@ -49,7 +49,7 @@ pub fn follow(take program: Program) -> Trace {
       and is_reached_in_order(program, steps)
     decreases possible_steps(program.grid) - done
 
-    proof steps_are_finite(program.grid, steps, positions)
+    proof steps_are_finite(program, steps, positions)
     next_steps = program.next_steps(steps[done])
     for count, next in next_steps {
       invariant is_indexed(steps, positions)
@@ -71,19 +71,23 @@ pub fn follow(take program: Program) -> Trace {
 // A step may be outside quotes, or inside those of any character.
 const quote_modes = 1 + 0x110000
 
-spec fn possible_steps(drawn: Grid) -> Int { drawn.height() * drawn.width * 4 * quote_modes }
+// The places just outside the grid count too.
+spec fn possible_steps(drawn: Grid) -> Int {
+  (drawn.height() + 2) * (drawn.width + 2) * 4 * quote_modes
+}
 
 spec fn number_of(drawn: Grid, step: Step) -> Int {
-  cell = step.cell.row * drawn.width + step.cell.column
+  cell = (step.cell.row + 1) * (drawn.width + 2) + step.cell.column + 1
   mode = if step.quote is some(symbol) { 1 + Int(symbol) } else { 0 }
   (cell * 4 + Int(step.heading)) * quote_modes + mode
 }
 
 // This is why tracing ends: each step has a different number, and the numbers run out.
-proof fn steps_are_finite(drawn: Grid, steps: [Step], positions: Map<Step, Size>) {
-  require is_indexed(steps, positions), every step in steps { drawn.has(step.cell) }
-  claim steps.size <= possible_steps(drawn)
+proof fn steps_are_finite(program: Program, steps: [Step], positions: Map<Step, Size>) {
+  require is_indexed(steps, positions), every step in steps { program.is_in_bounds(step) }
+  claim steps.size <= possible_steps(program.grid)
 
+  drawn = program.grid
   pigeonhole_in_range(steps, step => number_of(drawn, step), 0, possible_steps(drawn))
 }
 

@@ -132,6 +132,12 @@ test "a random grid is translated as the model says" (seed: u32) {
   for more in 0..5 { check(random_drawing(seed *% 5 +% u32(more))) }
 }
 
+test "so is one whose edges stop" (seed: u32) {
+  for more in 0..5 {
+    check(random_drawing(seed *% 5 +% u32(more)), "{model.legend_text}\nedges stop")
+  }
+}
+
 // These are too wide to be shown beside their maps, and their paths run past the ends of short
 // rows.
 test "a wide grid with short rows is translated as the model says" (seed: u32) {
@@ -144,6 +150,7 @@ test "a wide grid with short rows is translated as the model says" (seed: u32) {
   }
 
   check(drawing)
+  check(drawing, "{model.legend_text}\nedges stop")
   check(samples.with_any_blanks(edit rng, drawing))
 }
 
@@ -184,6 +191,7 @@ const confusing_phrases: List<Text> = [
   "loop \{",
   "block1: \{",
   "stop",
+  "stop: off the edge",
   "if x \{",
   "x \{ break }",
   "loop1: while x \{",
@@ -244,6 +252,10 @@ fn random_legend(edit rng: random.Rng, symbols: [Char]) -> Text {
     }
   }
 
+  if rng.chance(0.7) {
+    lines.push(pick(edit rng, ["edges stop", "edges stop", "edges wrap"]))
+  }
+
   rng.shuffle(edit lines)
   lines.join("\n")
 }
@@ -262,6 +274,31 @@ test "so is one whose legend has every form of line" (seed: u32) {
 test "the pointer begins as if it had arrived on the start symbol" {
   legend_text = "S start west\nS heading west do ring\n@ stop"
   expect translation_of("@SS", legend_text).listing == "1:2 ←  ring\n1:1 ←  stop\n"
+}
+
+fn listing_to_the_edge(drawing: Str) -> List<Text> {
+  translation_of(drawing, "{model.legend_text}\nedges stop").listing.lines().map(line => "{line}")
+}
+
+test listing_to_the_edge {
+  "^"        => ["0:1 ↑  stop: off the edge"]
+  "<"        => ["1:0 ←  stop: off the edge"]
+  "v\n\n"    => ["3:1 ↓  stop: off the edge"]
+  "#"        => ["1:2 →  stop: off the edge"]
+  "#a"       => ["1:3 →  stop: off the edge"]
+  "'"        => ["1:1 →  push '", "1:2 →  stop: off the edge"]
+  "'a\n@@@@" => ["1:1 →  push 'a  ", "1:5 →  stop: off the edge"]
+}
+
+test "a place outside the grid is listed once, whether a text, a skip or a move leads there" {
+  expect listing_to_the_edge("?'?a") == [
+    "1:1 →  if not (is zero) \{",
+    "1:2 →    push '?a",
+    "1:3 →  } else if not (is zero) \{",
+    "1:4 →    act",
+    "       }",
+    "1:5 →  stop: off the edge",
+  ]
 }
 
 test "a warning ends with each heading in which its cell is reached and undefined" {
@@ -295,11 +332,12 @@ test "a legend's words are never taken for the listing's own" {
 
 test "every grid of two by two is translated as the model says" {
   set_time_limit(120s)
+  legend_text = model.legend_text + each("", "\nedges stop")
   symbols = " <v/#_T\"@aé".char_list()
   for a in symbols {
     for b in symbols {
       for c in symbols {
-        for d in symbols { check("{a}{b}\n{c}{d}") }
+        for d in symbols { check("{a}{b}\n{c}{d}", legend_text) }
       }
     }
   }

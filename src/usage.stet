@@ -13,9 +13,10 @@ const widest_grid_shown = 36
 // What the map has to show for a cell. A trace has exactly the steps that can be reached.
 pub spec fn mark_for(traced: Trace, cell: Cell) -> u8 {
   drawn = traced.program.grid
+  if not drawn.has(cell) { return ' ' }
   if any step in traced.steps { step.cell == cell } { return '.' }
   if any step in traced.steps { traced.program.jumps_over(step, cell) } { return '~' }
-  if drawn.has(cell) and not is_blank(drawn.symbol_at(cell)) { 'X' } else { ' ' }
+  if is_blank(drawn.symbol_at(cell)) { ' ' } else { 'X' }
 }
 
 spec fn marks_for(traced: Trace, row: Size) -> [u8] {
@@ -51,12 +52,14 @@ spec fn lines_above(traced: Trace, rows: Size) -> [u8] {
 
 pub fn survey(traced: Trace) -> Usage {
   claim every cell: Cell {
-    (result.use_of(cell) == :visited) == any step in traced.steps { step.cell == cell }
+    (result.use_of(cell) == :visited)
+      == (traced.program.grid.has(cell) and any step in traced.steps { step.cell == cell })
   }
 
   claim every cell: Cell {
-    (result.use_of(cell) == :unused)
-      == not any step in traced.steps { step.cell == cell or traced.program.jumps_over(step, cell) }
+    (result.use_of(cell) != :unused)
+      == (traced.program.grid.has(cell)
+        and any step in traced.steps { step.cell == cell or traced.program.jumps_over(step, cell) })
   }
 
   var visited = Set<Cell>(), skipped = Set<Cell>()
@@ -66,7 +69,7 @@ pub fn survey(traced: Trace) -> Usage {
         == any earlier in traced.steps[..done] { traced.program.jumps_over(earlier, cell) }
     }
 
-    visited.add(step.cell)
+    if traced.program.grid.has(step.cell) { visited.add(step.cell) }
     if traced.program.skipped_cell(step) is some(cell) { skipped.add(cell) }
   }
 
@@ -81,7 +84,10 @@ pub fn Usage.use_of(self, cell: Cell) -> Use {
 // over it.
 pub proof fn no_cell_on_a_path_is_unused(traced: Trace, path: [Step]) {
   require tracing.is_path(traced.program, path)
-  claim every step in path { mark_for(traced, step.cell) == '.' }
+  claim every step in path {
+    if traced.program.grid.has(step.cell) { mark_for(traced, step.cell) == '.' }
+  }
+
   claim every step in path {
     every cell: Cell {
       if traced.program.jumps_over(step, cell) { mark_for(traced, cell) is '.' | '~' }

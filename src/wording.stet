@@ -11,7 +11,7 @@ pub fn shown(words: Str) -> Text {
   claim result == words or result == "`{words}`"
 
   // No legend can make a line that passes for the program's end, a jump, a brace or a negation.
-  claim result is not "stop" | "do nothing" | "break" | "continue"
+  claim result is not "stop" | "stop: off the edge" | "do nothing" | "break" | "continue"
   claim not result.starts_with("break ") and not result.starts_with("continue ")
   claim not result.starts_with("not ") and not result.starts_with("fail: ")
   claim not result.starts_with("}") and not result.ends_with("\{")
