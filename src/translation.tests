@@ -199,6 +199,8 @@ const confusing_phrases: List<Text> = [
   "not (x > 0)",
   "entry = 1",
   "entry := 2",
+  "choice = north",
+  "choice := ready",
   "do nothing",
   "fail: undefined symbol x",
   "`stop`",

@@ -1,7 +1,8 @@
 // Keeps a legend's words apart from the listing's own, so that `do break` isn't read as a jump.
 import unicode
 
-// Whatever the listing itself says begins with one of these or a label, or has `entry` or a brace.
+// Whatever the listing itself says begins with one of these or a label, or has a brace or one of
+// its variables, `entry` and `choice`.
 const own_words: List<Text> = [
   "if", "else", "while", "loop", "break", "continue", "not", "stop", "fail", "do",
 ]
@@ -22,7 +23,7 @@ pub fn shown(words: Str) -> Text {
 fn is_confusing(words: Str) -> Bool {
   names = names_in(words)
   (names.first() is some(first) and is_own_word(first))
-    or names.any(name => name == "entry")
+    or names.any(name => name is "entry" | "choice")
     or words.bytes.any(byte => byte is '{' | '}')
     or words.starts_with("`")
     or has_stray_parenthesis(words)

@@ -12,6 +12,9 @@ test shown {
   "not ready"       => "`not ready`"
   "entry = 1"       => "`entry = 1`"
   "x or entry = 1"  => "`x or entry = 1`"
+  "choice = left"   => "`choice = left`"
+  "make a choice"   => "`make a choice`"
+  "choices"         => "choices"
   "}"               => "`}`"
   "open \{"         => "`open \{`"
   "`stop`"          => "``stop``"
@@ -46,7 +49,15 @@ fn disguised(edit rng: random.Rng, line: Str) -> Text {
 // The lines come from real listings, so a new kind of line is tried too.
 test "whatever a listing can say is in backticks, however it's disguised" (seed: u32) {
   var rng = random.new(seed)
-  var own_lines: List<Text> = ["stop", "do nothing", "fail: undefined symbol x", "not a"]
+  var own_lines: List<Text> = [
+    "stop",
+    "stop: off the edge",
+    "do nothing",
+    "fail: undefined symbol x",
+    "not a",
+    "choice := a",
+    "choice = left",
+  ]
   for line in listing.write(samples.random_flow(seed)).lines() {
     // A brace would give the line away, and a line of one short name is a node's.
     code = line.replace("\{", "").replace("}", "").trim()
