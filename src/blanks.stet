@@ -23,8 +23,8 @@ pub proof fn blanks_are_alike(a: Trace, b: Trace) {
   claim every step: Step { a.steps.has(step) == b.steps.has(step) }
   claim every step in a.steps { a.program.meaning_at(step) == b.program.meaning_at(step) }
   claim every step in a.steps {
-    every holds: Bool, next: Step {
-      a.program.goes_to(step, holds, next) == b.program.goes_to(step, holds, next)
+    every outcome: Int, next: Step {
+      a.program.goes_to(step, outcome, next) == b.program.goes_to(step, outcome, next)
     }
   }
 
@@ -39,10 +39,10 @@ spec fn has_no_blank_quote(step: Step) -> Bool {
   not (step.quote is some(symbol) and is_blank(symbol))
 }
 
-proof fn goes_alike(a: Program, b: Program, from: Step, holds: Bool, to: Step) {
+proof fn goes_alike(a: Program, b: Program, from: Step, to: Step) {
   require differ_only_in_blanks(a, b), has_no_blank_quote(from)
-  claim a.goes_to(from, holds, to) == b.goes_to(from, holds, to)
-  claim if a.goes_to(from, holds, to) { has_no_blank_quote(to) }
+  claim every outcome: Int { a.goes_to(from, outcome, to) == b.goes_to(from, outcome, to) }
+  claim if a.leads_to(from, to) { b.leads_to(from, to) and has_no_blank_quote(to) }
 }
 
 proof fn is_reached_in_both(a: Trace, b: Trace, count: Size) {
@@ -57,8 +57,7 @@ proof fn is_reached_in_both(a: Trace, b: Trace, count: Size) {
         b.steps.has(step) and has_no_blank_quote(step)
       }
     } by {
-      goes_alike(a.program, b.program, a.steps[earlier], true, step)
-      goes_alike(a.program, b.program, a.steps[earlier], false, step)
+      goes_alike(a.program, b.program, a.steps[earlier], step)
     }
   }
 }

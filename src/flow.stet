@@ -120,7 +120,7 @@ fn Walk.new(traced: Trace) -> Walk {
 fn Walk.link(edit self, traced: Trace, source: Size, from: Size) {
   proved require @is_sound(traced) and source < @nodes.size and from < traced.steps.size
   proved require if @nodes[source].step is some(step) {
-    traced.program.goes_to(step, @nodes[source].next.is_empty(), traced.steps[from])
+    traced.program.goes_to(step, @nodes[source].next.size, traced.steps[from])
   } else {
     from == 0
   }
@@ -153,7 +153,7 @@ fn Walk.node_from(edit self, traced: Trace, from: Size) -> Size {
     invariant every moved in passed {
       moved < traced.steps.size
         and glides(traced.program, traced.steps[moved], traced.steps[position])
-        and goes_on_to(traced.program, traced.steps[moved], true, traced.steps[position])
+        and goes_on_to(traced.program, traced.steps[moved], 0, traced.steps[position])
     }
 
     decreases @is_passed.count(is_passed => not is_passed)

@@ -27,14 +27,14 @@ spec fn are_steps(traced: Trace, nodes: [Node]) -> Bool {
 spec fn are_edges_right(traced: Trace, nodes: [Node]) -> Bool {
   every node in nodes {
     every outcome, next in node.next {
-      nodes.get(next)?.step is some(to) and is_sequel(traced, node.step, outcome == 0, to)
+      nodes.get(next)?.step is some(to) and is_sequel(traced, node.step, outcome, to)
     }
   }
 }
 
-spec fn is_sequel(traced: Trace, from: Step?, holds: Bool, to: Step) -> Bool {
+spec fn is_sequel(traced: Trace, from: Step?, outcome: Int, to: Step) -> Bool {
   step = from else return glides(traced.program, traced.steps[0], to)
-  goes_on_to(traced.program, step, holds, to)
+  goes_on_to(traced.program, step, outcome, to)
 }
 
 spec fn has_every_outcome(program: Program, node: Node) -> Bool {

@@ -24,10 +24,10 @@ pub spec fn glides(program: Program, from: Step, to: Step) -> Bool {
   any route: Route { is_glide(program, route, from, to) }
 }
 
-// The pointer obeys `from`, with this outcome if it's a test, and then glides to `to`.
-pub spec fn goes_on_to(program: Program, from: Step, holds: Bool, to: Step) -> Bool {
+// The pointer obeys `from`, with this outcome, and then glides to `to`.
+pub spec fn goes_on_to(program: Program, from: Step, outcome: Int, to: Step) -> Bool {
   any next: Step {
-    program.goes_to(from, holds, next) and glides(program, next, to)
+    program.goes_to(from, outcome, next) and glides(program, next, to)
   }
 }
 

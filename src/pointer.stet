@@ -56,10 +56,11 @@ pub fn Program.meaning_at(self, step: Step) -> Meaning {
   @legend.meaning_of(@grid.symbol_at(step.cell), step.heading)
 }
 
-// The language's rule for which step follows another. `holds` is how the test comes out, if `from`
-// is one. The rule shares nothing with the code that moves the pointer.
-pub spec fn Program.goes_to(self, from: Step, holds: Bool, to: Step) -> Bool {
-  if not @grid.has(from.cell) { return false }
+// The language's rule for which step follows another. A step's outcomes count from 0, and a
+// test's first is for when its condition holds. The rule shares nothing with the code that moves
+// the pointer.
+pub spec fn Program.goes_to(self, from: Step, outcome: Int, to: Step) -> Bool {
+  if not 0 <= outcome < @outcome_count(from) { return false }
   symbol = @grid.symbol_at(from.cell)
   if from.quote is some(closing) {
     return @is_move(from, :ahead, to, quote: if symbol == closing { none } else { closing })
@@ -69,14 +70,14 @@ pub spec fn Program.goes_to(self, from: Step, holds: Bool, to: Step) -> Bool {
     :go(move) => @is_move(from, move, to, quote: none)
     :action(_) => @is_move(from, :ahead, to, quote: none)
     :test(if_true, if_false, _) =>
-      @is_move(from, if holds { if_true } else { if_false }, to, quote: none)
+      @is_move(from, if outcome == 0 { if_true } else { if_false }, to, quote: none)
     :quote(_) => @is_move(from, :ahead, to, quote: symbol)
     :stop | :undefined => false
   }
 }
 
 pub spec fn Program.leads_to(self, from: Step, to: Step) -> Bool {
-  @goes_to(from, true, to) or @goes_to(from, false, to)
+  any outcome in 0..@outcome_count(from) { @goes_to(from, outcome, to) }
 }
 
 // How many ways the pointer can leave a step.
@@ -145,9 +146,10 @@ pub fn Program.next_steps(self, step: Step) -> List<Step> {
     if @leads_to(step, next) { result.has(next) }
   }
 
-  // The step that follows when a test's condition holds comes first, and the other one last.
-  claim every next: Step { @goes_to(step, true, next) == (result.first() == next) }
-  claim every next: Step { @goes_to(step, false, next) == (result.last() == next) }
+  // Each outcome leads to just one step, and they're in order.
+  claim every outcome: Int, next: Step {
+    @goes_to(step, outcome, next) == (result.get(outcome) == next)
+  }
 
   // A test never loses an outcome, and quoted text never turns, tests or stops.
   claim result.size == @outcome_count(step)

@@ -116,7 +116,7 @@ pub fn Trace.successors(self, position: Size) -> List<Size> {
   require position < @steps.size
   claim result.size == @program.outcome_count(@steps[position])
   claim every outcome, next in result {
-    next < @steps.size and @program.goes_to(@steps[position], outcome == 0, @steps[next])
+    next < @steps.size and @program.goes_to(@steps[position], outcome, @steps[next])
   }
 
   claim never panics
