@@ -4,6 +4,7 @@
 //   mirror SHAPE              SHAPE is / \ | or -
 //   skip                      jumps over the next cell
 //   test MOVE MOVE CONDITION  makes the first move if the condition holds, and else the second
+//   choose MOVE,MOVE,… WORDS  makes one of two or more different moves, listed as choice := WORDS
 //   quote WORDS               begins text that ends at the same symbol, listed after WORDS
 //   do WORDS                  any other action, listed as WORDS
 //   stop                      ends the program

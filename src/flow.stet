@@ -11,6 +11,7 @@ import ./wording
 
 // A node with two successors is a test: `text` is its condition, and the first successor follows
 // when that holds. A node with none ends the program. `step` is none if the translation added it.
+// A choice has a successor for each of its ways, until choices.stet gives it tests.
 pub data Node { text: Text, step: Step? = none, next: List<Size> = [], entry: EntryUse? = none }
 
 // What an added node does with the variable `entry`.
@@ -28,7 +29,7 @@ pub spec fn is_graph(nodes: [Node]) -> Bool {
 }
 
 pub fn of_trace(traced: Trace) -> List<Node> {
-  claim is_flow_of(traced, result) and is_graph(result)
+  claim is_flow_of(traced, result)
   claim never panics
 
   var walk = Walk.new(traced)
@@ -76,6 +77,7 @@ fn text_at(program: Program, step: Step) -> Text? {
   match program.meaning_at(step) {
     :go(_) => none
     :action(words) | :test(_, _, words) => wording.shown(words)
+    :choice(choice) => "choice := {wording.shown(choice.words)}"
     :quote(words) =>
       "{wording.shown(words)} {symbol}{Text.from_chars(quoting.text_after(program, step))}"
     :stop => "stop"

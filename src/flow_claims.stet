@@ -23,7 +23,7 @@ spec fn are_steps(traced: Trace, nodes: [Node]) -> Bool {
   }
 }
 
-// A test's first edge is for when its condition holds.
+// A test's first edge is for when its condition holds, and a choice's are in the legend's order.
 spec fn are_edges_right(traced: Trace, nodes: [Node]) -> Bool {
   every node in nodes {
     every outcome, next in node.next {
@@ -59,6 +59,7 @@ spec fn says(program: Program, step: Step, text: Str) -> Bool {
   symbol = program.grid.symbol_at(step.cell)
   match program.legend.meaning_of(symbol, step.heading) {
     :action(words) | :test(_, _, words) => text == wording.shown(words)
+    :choice(choice) => text == "choice := {wording.shown(choice.words)}"
     :quote(words) => any symbols: List<Char> {
       quoting.is_quoted(program, step, symbols)
         and text == "{wording.shown(words)} {symbol}{Text.from_chars(symbols)}"

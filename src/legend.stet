@@ -1,14 +1,18 @@
 // The legend says what each symbol means. default.legend describes the format.
 import ./grid
-import ./moves { Direction, Mirror, Move }
+import ./moves { Direction, Mirror, Move, Way }
 
 pub type Meaning =
   | go(Move)
   | action(words: Text)
   | test(if_true: Move, if_false: Move, condition: Text)
+  | choice(Choice)
   | quote(words: Text)
   | stop
   | undefined
+
+pub type Choice { pub readonly ways: List<Way>, pub readonly words: Text }
+  claim @ways.size >= 2 and moves.are_different(@ways)
 
 pub type Edges = wrap | stop
 
@@ -31,10 +35,12 @@ pub table Mistake   | message: Str {
   repeated_heading  | "this symbol is already defined for that heading"
   repeated_edges    | "the edges are already set"
   unknown_edges     | "expected stop or wrap"
-  unknown_kind      | "expected go, mirror, skip, test, quote, do, stop, start or heading"
+  unknown_kind      | "expected go, mirror, skip, test, choose, quote, do, stop, start or heading"
   misplaced         | "a heading can't be followed by start or another heading"
   unknown_direction | "expected north, east, south or west"
   unknown_move      | "expected north, east, south, west, left, right, back, ahead or skip"
+  too_few_moves     | "expected two or more moves, joined by commas without spaces"
+  repeated_move     | "a choice's moves have to be different"
   unknown_mirror    | "expected a mirror's shape: / \\ | or -"
   missing_words     | "expected the words to show in the listing"
   extra_words       | "expected the end of the line"
@@ -132,26 +138,33 @@ fn parse_meaning(words: [Str]) -> Meaning {
     ["skip"] => :go(:skip)
     ["test", if_true, if_false, ..] =>
       :test(parse_move(if_true), parse_move(if_false), phrase(words[3..]))
+    ["choose", list, ..] => :choice(parse_choice(list, words[2..]))
     ["quote", ..] => :quote(phrase(words[1..]))
     ["do", ..] => :action(phrase(words[1..]))
     ["stop"] => :stop
     ["go"] | ["test", ..] => fail Mistake.unknown_move
+    ["choose"] => fail Mistake.too_few_moves
     ["mirror"] => fail Mistake.unknown_mirror
     ["go" | "mirror" | "skip" | "stop", ..] => fail Mistake.extra_words
     else => fail Mistake.unknown_kind
   }
 }
 
-fn parse_move(word: Str) -> Move {
-  match word {
-    "ahead" => :ahead
-    "left" => :left
-    "right" => :right
-    "back" => :back
-    "skip" => :skip
-    else => :face(Direction.from_name(word) else fail Mistake.unknown_move)
+fn parse_choice(list: Str, words: [Str]) -> Choice {
+  var ways = List<Way>()
+  for name in list.split(',') {
+    way = parse_way(name)
+    if ways.has(way) { fail Mistake.repeated_move }
+    ways.push(way)
   }
+
+  if ways.size < 2 { fail Mistake.too_few_moves }
+  Choice { ways, words: phrase(words) }
 }
+
+fn parse_way(word: Str) -> Way { Way.from_name(word) else fail Mistake.unknown_move }
+
+fn parse_move(word: Str) -> Move { parse_way(word).move }
 
 fn parse_direction(word: Str) -> Direction {
   Direction.from_name(word) else fail Mistake.unknown_direction

@@ -15,6 +15,8 @@ test "each kind of meaning" {
   expect meaning("mirror -") == :go(:bounce(:flat))
   expect meaning("skip") == :go(:skip)
   expect meaning("test skip ahead x > 0") == :test(:skip, :ahead, "x > 0")
+  expect meaning("choose skip,west,ahead a  die")
+    == :choice(Choice { ways: [:skip, :west, :ahead], words: "a die" })
   expect meaning("quote say") == :quote("say")
   expect meaning("\tdo  ring the\tbell ") == :action("ring the bell")
   expect meaning("stop") == :stop
@@ -90,6 +92,7 @@ fn random_line(edit rng: random.Rng) -> Text {
     "ef skip",
     "g skip 2",
     "h do",
+    "j choose left,skip a coin",
     "edges stop",
     "i start north",
     "@ heading west go back",
@@ -142,6 +145,14 @@ test "a mistake is reported with its line" {
     ("edges stop now", :extra_words),
     ("Edges stop", :long_symbol),
     ("a edges stop", :unknown_kind),
+    ("a choose", :too_few_moves),
+    ("a choose left toss", :too_few_moves),
+    ("a choose left ,right toss", :too_few_moves),
+    ("a choose left, right toss", :unknown_move),
+    ("a choose left,,right toss", :unknown_move),
+    ("a choose left,/ toss", :unknown_move),
+    ("a choose left,right,left toss", :repeated_move),
+    ("a choose left,right", :missing_words),
     ("a heading", :unknown_direction),
     ("a heading stop", :unknown_direction),
     ("a heading left stop", :unknown_direction),

@@ -371,3 +371,121 @@ test "a second line for the edges is refused" with scenarios {
       == refusal("my.legend: line 4: the edges are already set")
   })
 }
+
+test "a die picks one of four directions" with scenarios {
+  with_tool(() => {
+    lines: List<Str> = [
+      arrows,
+      "? choose north,east,south,west random",
+      "1 do push 1",
+      "2 do push 2",
+      "3 do push 3",
+      "4 do push 4",
+      ". do print number",
+      "@ stop",
+      "S start south",
+      "T start east",
+    ]
+    expected = """
+             loop \{
+      2:3 →    choice := random
+               if choice = north \{
+      1:4 →      push 1
+                 break
+               }
+               if choice = east \{
+      2:4 →      push 2
+                 break
+               }
+               if choice = south \{
+      3:4 →      push 3
+                 break
+               }
+             }
+      3:6 →  print number
+      3:7 →  stop
+
+      Map: 1 unused symbol  (X unused, . used, ~ only skipped)
+        1234567
+      1   ...       >1v
+      2 .....     T>?2v
+      3   .....     >3>.@
+      4   X         9
+
+      """
+    expect run_with(lines, "  >1v\nT>?2v\n  >3>.@\n  9\n") == CommandResult { stdout: expected }
+  })
+}
+
+test "a choice can turn or skip off the edge" with scenarios {
+  with_tool(() => {
+    lines: List<Str> = [
+      "edges stop",
+      "% choose left,skip,right left hand",
+      "a do wave",
+      "b do make a choice",
+      "@ stop",
+    ]
+    expected = """
+      1:1 →  `make a choice`
+      1:2 →  choice := left hand
+             if choice = left \{
+      0:2 ↑    stop: off the edge
+             }
+             if choice = skip \{
+      1:4 →    stop: off the edge
+             }
+      2:2 ↓  wave
+      3:2 ↓  stop: off the edge
+
+      Map: 0 unused symbols  (X unused, . used, ~ only skipped)
+        123
+      1 ..~   b%a
+      2  .     a
+
+      """
+    expect run_with(lines, "b%a\n a\n") == CommandResult { stdout: expected }
+  })
+}
+
+test "a cell that's undefined for two headings gets one warning" with scenarios {
+  with_tool(() => {
+    lines: List<Str> = [
+      arrows,
+      "? choose north,south,east toss",
+      "- heading east go ahead",
+      "- heading west go ahead",
+      "@ stop",
+      "S start east",
+    ]
+    expected = """
+      2:2 →  choice := toss
+             if choice = north \{
+      2:3 ↓    fail: undefined symbol -
+             }
+             if choice = south \{
+      2:3 ↑    fail: undefined symbol -
+             }
+      2:4 →  stop
+
+      Map: 0 unused symbols  (X unused, . used, ~ only skipped)
+        1234
+      1  ..     >v
+      2 ....   S?-@
+      3  ..     >^
+
+      """
+    expect run_with(lines, " >v\nS?-@\n >^\n") == CommandResult {
+      exit_code: 1,
+      stdout: expected,
+      stderr: "untangle: 2:3: the legend doesn't define - heading north or south\n",
+    }
+  })
+}
+
+test "a choice that repeats a move is refused" with scenarios {
+  with_tool(() => {
+    expect run_with(["@ stop", "? choose left,right,left toss"], "@\n")
+      == refusal("my.legend: line 2: a choice's moves have to be different")
+  })
+}

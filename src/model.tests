@@ -97,11 +97,12 @@ fn Model.forward(self, at: Pointer) -> Pointer {
 }
 
 // The moves that this step can make. A mirror's is its shape.
-fn Model.moves(self, at: Pointer) -> List<Text> {
+pub fn Model.moves(self, at: Pointer) -> List<Text> {
   match @definition(at) {
     ["go" | "mirror", move] => [move]
     ["skip"] => ["skip"]
     ["test", if_true, if_false, ..] => [if_true, if_false]
+    ["choose", moves, ..] => moves.split(',').map(move => "{move}")
     ["do" | "quote" | "start", ..] => ["ahead"]
     else => []
   }
@@ -169,6 +170,7 @@ pub fn Model.listed_as(self, at: Pointer) -> Text? {
     ["do", ..] => definition[1..].join(" ")
     ["test", ..] => definition[3..].join(" ")
     ["quote", ..] => "{definition[1..].join(" ")} {symbol}{@quoted_after(at)}"
+    ["choose", ..] => "choice := {definition[2..].join(" ")}"
     ["stop"] => "stop"
     else => "fail: undefined symbol {symbol}"
   }

@@ -17,6 +17,25 @@ pub table Mirror | shape: Str {
 // `left`, `right` and `back` are as the pointer sees them. `skip` jumps over the cell ahead.
 pub type Move = face(Direction) | ahead | left | right | back | skip | bounce(Mirror)
 
+// The moves that a legend can name.
+pub table Way | move: Move {
+  north       | :face(:north)
+  east        | :face(:east)
+  south       | :face(:south)
+  west        | :face(:west)
+  left        | :left
+  right       | :right
+  back        | :back
+  ahead       | :ahead
+  skip        | :skip
+}
+
+pub spec fn are_different(ways: [Way]) -> Bool {
+  every later, way in ways {
+    every earlier in 0..later { ways[earlier] != way }
+  }
+}
+
 table right_of(heading: Direction) -> Direction {
   :north => :east
   :east  => :south

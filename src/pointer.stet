@@ -71,6 +71,7 @@ pub spec fn Program.goes_to(self, from: Step, outcome: Int, to: Step) -> Bool {
     :action(_) => @is_move(from, :ahead, to, quote: none)
     :test(if_true, if_false, _) =>
       @is_move(from, if outcome == 0 { if_true } else { if_false }, to, quote: none)
+    :choice(choice) => @is_move(from, choice.ways[outcome].move, to, quote: none)
     :quote(_) => @is_move(from, :ahead, to, quote: symbol)
     :stop | :undefined => false
   }
@@ -86,6 +87,7 @@ pub spec fn Program.outcome_count(self, step: Step) -> Int {
   if step.quote is not none { return 1 }
   match @legend.meaning_of(@grid.symbol_at(step.cell), step.heading) {
     :test(_, _, _) => 2
+    :choice(choice) => choice.ways.size
     :go(_) | :action(_) | :quote(_) => 1
     :stop | :undefined => 0
   }
@@ -137,6 +139,7 @@ pub spec fn Program.jumps_over(self, step: Step, cell: Cell) -> Bool {
 }
 
 spec fn can_skip(meaning: Meaning) -> Bool {
+  if meaning is :choice(choice) { return choice.ways.has(:skip) }
   meaning is :go(:skip) | :test(:skip, _, _) | :test(_, :skip, _)
 }
 
@@ -151,7 +154,7 @@ pub fn Program.next_steps(self, step: Step) -> List<Step> {
     @goes_to(step, outcome, next) == (result.get(outcome) == next)
   }
 
-  // A test never loses an outcome, and quoted text never turns, tests or stops.
+  // A test or a choice never loses an outcome, and quoted text never turns, tests or stops.
   claim result.size == @outcome_count(step)
   claim if @grid.has(step.cell) and step.quote is not none {
     result.size == 1 and result[0].heading == step.heading
@@ -192,6 +195,7 @@ fn moves_of(meaning: Meaning) -> List<Move> {
     :go(move) => [move]
     :action(_) | :quote(_) => [:ahead]
     :test(if_true, if_false, _) => [if_true, if_false]
+    :choice(choice) => choice.ways.map(way => way.move)
     :stop | :undefined => []
   }
 }

@@ -60,7 +60,10 @@ fn Row.condition(self) -> (Text, Bool)? {
 }
 
 fn Row.is_step(self) -> Bool {
-  if @condition() is some((text, _)) { return not text.starts_with("entry = ") }
+  if @condition() is some((text, _)) {
+    return not text.starts_with("entry = ") and not text.starts_with("choice = ")
+  }
+
   not @opens() and @keyword() is not "}" | "break" | "continue" | "entry"
 }
 
@@ -68,6 +71,10 @@ fn Row.is_step(self) -> Bool {
 pub fn Reader.step_at(self, at: Int) -> Text {
   row = @rows[at]
   words: Text = if row.condition() is some((text, _)) { text } else { row.code }
+  if words.strip_prefix("choice := `")?.strip_suffix("`") is some(inside) {
+    return "{row.margin} choice := {inside}"
+  }
+
   if words.strip_prefix("`")?.cut_last('`') is some((inside, some(after))) {
     return "{row.margin} {inside}{after}".trim_start()
   }
@@ -91,26 +98,34 @@ pub fn Reader.all_steps(self) -> List<Text> {
 
 pub fn Reader.is_test(self, at: Int) -> Bool { @rows[at].condition() is not none }
 
+pub fn Reader.is_choice(self, at: Int) -> Bool { @rows[at].code.starts_with("choice := ") }
+
 // The row of the first step that runs.
-pub fn Reader.first(self) -> Int { @run_from(0) }
+pub fn Reader.first(self) -> Int { @run_from(0, choice: none) }
 
 // The row of the step that runs after this one. `holds` only matters for a test.
-pub fn Reader.next(self, at: Int, holds: Bool) -> Int { @run_from(@after(at, holds)) }
+pub fn Reader.next(self, at: Int, holds: Bool) -> Int { @run_from(@after(at, holds), choice: none) }
+
+// The row of the step that runs after this choice, if it picks this move.
+pub fn Reader.next_if_picked(self, at: Int, move: Str) -> Int { @run_from(at + 1, choice: move) }
 
 fn Reader.after(self, at: Int, holds: Bool) -> Int {
   (_, is_negated) = @rows[at].condition() else return at + 1
   if holds != is_negated { at + 1 } else { @rows[at].end + 1 }
 }
 
-// `entry` is forgotten at each step, so a listing has to set it just before it uses it.
-fn Reader.run_from(self, from: Int) -> Int {
+// The variables are forgotten at each step, so a listing has to set one just before it uses it.
+fn Reader.run_from(self, from: Int, choice: Str?) -> Int {
   var at = from, entry: Text? = none
   for _ in 0..=2 * @rows.size {
     row = @rows.get(at) else panic("control ran off the end of the listing")
     if row.is_step() { return at }
     if row.code.strip_prefix("entry := ") is some(number) { entry = number }
 
-    at = if row.condition() is some((text, _)) {
+    at = if row.condition()?.0.strip_prefix("choice = ") is some(move) {
+      if not row.margin.is_empty() { panic("a test of choice has a margin") }
+      @after(at, move == (choice else panic("choice isn't set")))
+    } else if row.condition() is some((text, _)) {
       @after(at, text == "entry = {entry else panic("entry isn't set")}")
     } else if row.code == "} else" {
       @rows[at + 1].end

@@ -1,4 +1,4 @@
-// Finds every step that the pointer can reach, whichever way the tests come out.
+// Finds every step that the pointer can reach, whichever way the tests and choices come out.
 import ./grid { Grid }
 import ./pointer { Program, Step }
 
@@ -91,7 +91,7 @@ proof fn steps_are_finite(program: Program, steps: [Step], positions: Map<Step, 
   pigeonhole_in_range(steps, step => number_of(drawn, step), 0, possible_steps(drawn))
 }
 
-// A way that the pointer can travel from the beginning, with either outcome at each test.
+// A way that the pointer can travel from the beginning, with any outcome at each test or choice.
 pub spec fn is_path(program: Program, path: [Step]) -> Bool {
   path.size > 0
     and program.begins_with(path[0])

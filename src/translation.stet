@@ -1,6 +1,7 @@
 // The whole job, from a program to the text that's printed.
 import graph
 import ./assumption
+import ./choices
 import ./flow
 import ./grid { Cell }
 import ./listing
@@ -32,8 +33,10 @@ pub fn translate(take program: Program) -> Translation {
 
   // The listing does what the grid does, and has each step that does something once.
   claim any drawn: List<flow.Node> {
-    flow.is_flow_of(tracing.follow(old program), drawn)
-      and listing.is_listing_of(drawn, result.listing)
+    flow.is_flow_of(tracing.follow(old program), drawn) and any tested: List<flow.Node> {
+      choices.has_tests_for(old program, drawn, tested)
+        and listing.is_listing_of(tested, result.listing)
+    }
   }
 
   claim usage.is_map_of(tracing.follow(old program), result.map)
@@ -42,7 +45,7 @@ pub fn translate(take program: Program) -> Translation {
 
   traced = tracing.follow(program)
   Translation {
-    listing: listing.write(flow.of_trace(traced)),
+    listing: listing.write(choices.add_tests(traced, flow.of_trace(traced))),
     map: usage.draw_map(traced),
     warnings: undefined_symbols(traced),
   }

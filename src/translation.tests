@@ -27,7 +27,7 @@ fn check_steps(expected: Model, printed: Reader) {
     == expected.reachable().filter_map(at => expected.listed_as(at)).sorted()
 }
 
-// Runs the grid and the listing side by side, both ways at each test.
+// Runs the grid and the listing side by side, every way at each test and choice.
 fn check_paths(expected: Model, printed: Reader) {
   var pending: List<(Pointer, Int)> = [(expected.first(), printed.first())]
   var seen = Set<(Pointer, Int)>()
@@ -35,10 +35,18 @@ fn check_paths(expected: Model, printed: Reader) {
     if not seen.add((at, row)) { continue }
     if expected.listed_as(at) is some(step) {
       expect printed.step_at(row) == step
-      expect printed.is_test(row) == (expected.next(at).size == 2)
+      is_choice = expected.definition(at) is ["choose", ..]
+      expect printed.is_choice(row) == is_choice
+      expect printed.is_test(row) == (expected.next(at).size == 2 and not is_choice)
       expect printed.is_end(row) == expected.next(at).is_empty()
       for outcome, next in expected.next(at) {
-        pending.push((next, printed.next(row, outcome == 0)))
+        next_row = if is_choice {
+          printed.next_if_picked(row, expected.moves(at)[outcome])
+        } else {
+          printed.next(row, outcome == 0)
+        }
+
+        pending.push((next, next_row))
       }
     } else if idle_circle(expected, at) is some(circle) {
       expect circle.any(idle => printed.step_at(row) == "{idle.margin()} do nothing")
@@ -237,6 +245,14 @@ test "a random grid with a random legend is translated as the model says" (seed:
   }
 }
 
+fn random_meaning(edit rng: random.Rng) -> Text {
+  if rng.chance(0.75) { return random_definition(edit rng) }
+  var ways = copy all_moves
+  rng.shuffle(edit ways)
+  count = if rng.chance(0.7) { rng.between(2, 4) } else { rng.between(2, 9) }
+  "choose {ways[..count].join(",")} {pick(edit rng, confusing_phrases + plain_phrases)}"
+}
+
 // A legend with every form of line, in any order.
 fn random_legend(edit rng: random.Rng, symbols: [Char]) -> Text {
   var lines = List<Text>()
@@ -244,12 +260,12 @@ fn random_legend(edit rng: random.Rng, symbols: [Char]) -> Text {
     if rng.chance(0.1) {
       lines.push("{symbol} start {pick(edit rng, model.directions)}")
     } else if rng.chance(0.9) {
-      lines.push("{symbol} {random_definition(edit rng)}")
+      lines.push("{symbol} {random_meaning(edit rng)}")
     }
 
     for heading in model.directions {
       if rng.chance(0.2) {
-        lines.push("{symbol} heading {heading} {random_definition(edit rng)}")
+        lines.push("{symbol} heading {heading} {random_meaning(edit rng)}")
       }
     }
   }
@@ -330,6 +346,7 @@ test "a legend's words are never taken for the listing's own" {
   phrase = each(confusing_phrases)
   legend_text = "a do {phrase}\n' quote {phrase}\n? test skip ahead {phrase}\nB go back\n@ stop"
   check(each("a@", "?a@", "?@a", "??a'x'a", "?aa?B"), legend_text)
+  check("%?a%a@", "{legend_text}\n% choose ahead,skip,back {phrase}")
 }
 
 test "every grid of two by two is translated as the model says" {

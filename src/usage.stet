@@ -80,8 +80,8 @@ pub fn Usage.use_of(self, cell: Cell) -> Use {
   if @visited.has(cell) { :visited } else if @skipped.has(cell) { :skipped } else { :unused }
 }
 
-// However the tests come out, the map never calls a cell unused if the pointer lands on it or jumps
-// over it.
+// However the tests and choices come out, the map never calls a cell unused if the pointer lands on
+// it or jumps over it.
 pub proof fn no_cell_on_a_path_is_unused(traced: Trace, path: [Step]) {
   require tracing.is_path(traced.program, path)
   claim every step in path {

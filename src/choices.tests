@@ -1,0 +1,28 @@
+import ./grid
+import ./legend
+
+fn nodes_of(drawing: Str) -> List<Text> {
+  meanings = legend.parse(
+    "? choose skip,back,ahead dice\n% choose left,east coin\n_ test east west hot\n@ stop"
+  )
+  traced = tracing.follow(Program { grid: grid.parse(drawing), legend: meanings })
+  add_tests(traced, flow.of_trace(traced)).map(node => "{node.text} {node.next}")
+}
+
+test "a choice is followed by a test for each way but the last" {
+  expect nodes_of("?@@@") == [
+    "start [1]",
+    "choice := dice [6]",
+    "stop []",
+    "stop []",
+    "stop []",
+    "choice = back [3, 4]",
+    "choice = skip [2, 5]",
+  ]
+}
+
+test "a choice of two ways gets a test, and a test is left alone" {
+  expect nodes_of("%@\n@")
+    == ["start [1]", "choice := coin [4]", "stop []", "stop []", "choice = left [2, 3]"]
+  expect nodes_of("_@") == ["start [1]", "hot [2, 3]", "stop []", "stop []"]
+}
