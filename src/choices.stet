@@ -13,13 +13,24 @@ pub fn add_tests(traced: Trace, take nodes: List<Node>) -> List<Node> {
   claim flow.is_graph(result) and has_tests_for(traced.program, old nodes, result)
   claim never panics
 
+  spec drawn = nodes
   drawn_count = nodes.size
   for source in 0..drawn_count {
+    invariant drawn_count <= nodes.size
+    invariant every done in 0..source {
+      is_kept(traced.program, nodes, drawn_count, drawn[done], nodes[done])
+    }
+
+    invariant every later in source..drawn_count { nodes[later] == drawn[later] }
+    invariant every added in drawn_count..nodes.size { is_added(nodes, nodes[added]) }
+
     if nodes[source].next.size < 2 { continue }
     ways = ways_at(traced.program, nodes[source]) else continue
     targets = copy nodes[source].next
+    spec before = nodes
     first = add_chain(edit nodes, proof_only(drawn_count), ways, targets)
     nodes[source].next = [first]
+    proof picks_are_kept(before, nodes, drawn_count)
   }
 
   nodes

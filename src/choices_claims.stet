@@ -39,3 +39,14 @@ spec fn is_added(tested: [Node], node: Node) -> Bool {
     and node.next.size == 2
     and every next in node.next { flow.start < next < tested.size }
 }
+
+// What a chain of tests picks doesn't depend on the drawn nodes, or on nodes that are added later.
+proof fn picks_are_kept(before: [Node], after: [Node], drawn_count: Int) {
+  require 0 <= drawn_count <= before.size <= after.size
+  require every index in drawn_count..before.size { after[index] == before[index] }
+  claim every at in 0..before.size {
+    every choice: Way {
+      picked(after, drawn_count, at, choice) == picked(before, drawn_count, at, choice)
+    }
+  }
+}

@@ -6,6 +6,8 @@ import ./pointer { Program, Step }
 // `symbols` are on the steps that follow `opening`, up to the first that has its symbol again, or
 // else up to the edge where the pointer leaves.
 pub spec fn is_quoted(program: Program, opening: Step, symbols: [Char]) -> Bool {
+  opaque
+
   program.grid.has(opening.cell) and any route: Route {
     spells(program, opening, route, symbols)
       and if symbols.find(program.grid.symbol_at(opening.cell)) is some(closing) {
