@@ -38,6 +38,7 @@ pub fn text_after(program: Program, opening: Step) -> List<Char> {
   require program.grid.has(opening.cell)
   proved require program.meaning_at(opening) is :quote(_)
   claim is_quoted(program, opening, result)
+  claim if not program.legend.wraps() { result.size <= cells_ahead(program.grid, opening) }
   claim terminates
   claim never panics
 
@@ -48,6 +49,9 @@ pub fn text_after(program: Program, opening: Step) -> List<Char> {
     invariant if program.grid.has(step.cell) { step.quote == quote and is_in_line(opening, step) }
     invariant spells(program, opening, route, symbols) and not symbols.has(quote)
     invariant program.leads_to(route.steps.last() else opening, step)
+    invariant if not program.legend.wraps() {
+      symbols.size + cells_ahead(program.grid, step) + 1 == cells_ahead(program.grid, opening)
+    }
 
     // Quoted text runs straight, so it ends at the edge or its own opening quote if not before.
     decreases cells_until(program.grid, step, opening.cell)
@@ -69,6 +73,16 @@ spec fn is_in_line(opening: Step, step: Step) -> Bool {
     } else {
       step.cell.column == opening.cell.column
     }
+}
+
+// How many cells there are between this step and the edge that it's heading for.
+spec fn cells_ahead(drawn: Grid, step: Step) -> Int {
+  match step.heading {
+    :north => step.cell.row
+    :east => drawn.width - 1 - step.cell.column
+    :south => drawn.height() - 1 - step.cell.row
+    :west => step.cell.column
+  }
 }
 
 spec fn cells_until(drawn: Grid, step: Step, goal: Cell) -> Int {

@@ -118,6 +118,8 @@ fn undefined_headings(traced: Trace, cell: Cell) -> List<Direction> {
     }
   }
 
+  claim every i in 1..result.size { Int(result[i - 1]) < Int(result[i]) }
+
   Direction.all.filter(heading => {
     step = Step { cell, heading }
     traced.has(step) and traced.program.meaning_at(step) is :undefined
