@@ -42,10 +42,16 @@ and then column. A symbol outside ASCII is followed by its code point:
 
     untangle: 1:3: the legend doesn't define é (U+00E9)
 
+If the symbol has lines only for other headings, the warning ends with each direction in which the
+cell is reached and undefined:
+
+    untangle: 2:3: the legend doesn't define - heading north or south
+
 ## The language
 
 A grid is UTF-8 text, with one character to a cell and no tabs. Short rows are filled with blanks,
-which do nothing. The pointer starts at the top left, heading east, and opposite edges are joined.
+which do nothing. Unless the legend says otherwise, the pointer starts at the top left, heading
+east, and opposite edges are joined.
 
 A blank is any of Unicode's space separators (category Zs), such as the no-break space in pasted
 text. It takes one cell in a grid, and in a legend it counts as an ordinary space.
@@ -59,11 +65,50 @@ A legend has a line for each symbol, such as `> go east`, and `//` begins a comm
 | `mirror SHAPE` | Bounces off `/`, `\`, `\|` or `-`. The pointer passes along the last two. |
 | `skip` | Jumps over the next cell. |
 | `test MOVE MOVE CONDITION` | Makes the first move if the condition holds, and else the second. |
+| `choose MOVE,MOVE WORDS` | Makes one of two or more different moves, which are joined by commas without spaces. |
 | `quote WORDS` | Begins text, which runs straight on until the same symbol. |
 | `do WORDS` | Any other action. |
 | `stop` | Ends the program. |
+| `start DIRECTION` | The pointer begins here, as if it had arrived heading `north`, `east`, `south` or `west`. Crossing it does nothing. |
+| `heading DIRECTION MEANING` | Any meaning above but `start`, for when the pointer arrives heading that way. |
 
 WORDS and CONDITION are only copied into the listing. Nothing is ever run or evaluated.
+
+A symbol may have one plain line, and one `heading` line for each direction, which overrides the
+plain one whichever is written first. Where none applies, the symbol is undefined for that step
+only.
+
+The pointer begins on the grid's first start symbol in reading order, **even if that's drawn between
+quotes**. If the grid has none, it begins at the top left, heading east.
+
+A legend may have one line, anywhere, that says `edges wrap`, which is the default, or `edges stop`.
+With `stop`, leaving the grid ends the program, and isn't a failure. A skip that leaves ends at the
+first place outside. A text that's still open is listed up to the edge, with no closing symbol.
+
+examples/coin.legend has a start, a choice, a heading and edges that stop:
+
+    edges stop
+    $  start east
+    ?  choose north,south toss a coin
+    /  mirror /
+    *  do cheer
+    *  heading south do groan
+
+`out/untangle examples/coin.grid --legend examples/coin.legend` prints:
+
+    2:4 →  choice := toss a coin
+           if choice = north {
+    1:5 →    cheer
+    1:6 →    stop: off the edge
+           }
+    3:4 ↓  groan
+    4:4 ↓  stop: off the edge
+
+    Map: 0 unused symbols  (X unused, . used, ~ only skipped)
+      12345
+    1    ..      /*
+    2  ...     $ ?
+    3    .       *
 
 ## Reading the listing
 
@@ -75,6 +120,11 @@ Steps that only move the pointer have no line, and a quoted text is one line.
   `break block1` goes to the end of the block `block1: { … }`.
 - A loop that can be entered at several places begins by testing the variable `entry`, which
   `entry := 2` sets. That isn't part of your program, and it's why no `goto` is needed.
+- `choice := WORDS` is a `choose` step. The tests after it, such as `choice = north`, have no
+  margin. There's one for each move in the legend's order, but for the last, which is what remains.
+- `stop: off the edge` is where the pointer leaves the grid. Its margin has the first place outside,
+  whose row or column is 0 or one past the last. Each such place is listed once, and isn't on the
+  map.
 - `loop { do nothing }` is where the pointer circles forever without any action.
 - Words from your legend that could be taken for the listing's own are put in backticks, so
   `do break` is listed as `` `break` ``.
@@ -84,16 +134,21 @@ Steps that only move the pointer have no line, and a quoted text is one line.
 The claims on `translate`, in src/translation.stet, are the place to start.
 
 Proved, for every grid and legend:
+- The pointer begins on the first start symbol in reading order, or else at the top left, heading
+  east.
 - Arrows, turns, mirrors, skips and edges send the pointer where geometry says, and a test makes its
   first move when its condition holds.
+- With `edges stop`, no path, skip or text comes back in at the opposite edge, and each place
+  outside the grid is one step (src/edges.stet).
 - A symbol inside quotes never turns, tests or stops the pointer.
-- Tracing finds exactly the steps that can be reached, with both outcomes of every test, and finds
-  each once.
-- The flow graph that the listing is made from does what the grid does: the same actions, tests and
-  quoted texts in the same order, whichever way each test comes out. It has each step that does
-  something once, and no step that can't be reached. The variable `entry` changes none of that.
-- The map has `.` exactly where such a step lands, `~` where one only jumps over, and `X` on every
-  other symbol. Its count is the number of `X`s.
+- Tracing finds exactly the steps that can be reached, with both outcomes of every test and every
+  move of every choice, and finds each once.
+- The flow graph that the listing is made from does what the grid does: the same actions, tests,
+  choices and quoted texts in the same order, whichever way each test or choice comes out. It has
+  each step that does something once, and no step that can't be reached. The tests of `choice` lead
+  where the move that was picked does, and the variable `entry` changes none of that.
+- The map has `.` exactly where such a step lands in the grid, `~` where one only jumps over, and
+  `X` on every other symbol. Its count is the number of `X`s.
 - Swapping one kind of blank for another in a grid changes no path and no mark, and so neither the
   count nor the exit code (src/blanks.stet).
 - The listing and the map are what's printed. The exit code is then 1 if a path reaches an undefined
@@ -119,14 +174,15 @@ Only tested:
 - How each line is spelled: its keywords, its `not`, its label, and its coordinates and arrow. The
   same tests run the printed text along every path, beside a separate model of the language.
 - Which of a legend's words get backticks. It's only proved that they never come out as `stop`,
-  `do nothing` or a jump, begin with `not `, `fail: ` or `}`, or end with `{`.
-- Reading the files and the legend, and looking up a cell's symbol and its meaning.
+  `stop: off the edge`, `do nothing` or a jump, begin with `not `, `fail: ` or `}`, or end with `{`.
+- That the tests of `choice` are in the legend's order, with none for the last move.
+- Reading the files and the legend, and looking up a cell's symbol and its meaning. That includes
+  which of a symbol's lines applies, which symbols are starts, and which move each name stands for.
 - Which characters are blanks. The claims share that with the code. A test tries every character.
-- That the pointer starts at the top left, heading east. The claims share that step with the code.
 - The map's ruler and the grid that's shown beside it, and the words of each warning and refusal.
 
 The only limits on size are memory, which no proof covers, and the graph library's billion nodes or
 edges. A million cells in a line take about a second. But time grows with the number of steps times
-how deeply loops nest. A row of 10,000 `_` between a `>` and an `@` takes 5 seconds, and one twice as
-long takes four times that. A random 1,000 by 1,000 tangle of tests and mirrors takes one or two
+how deeply loops nest. A row of 10,000 `_` between a `>` and an `@` takes 5 seconds, and one twice
+as long takes four times that. A random 1,000 by 1,000 tangle of tests and mirrors takes one or two
 minutes and 2 GB.

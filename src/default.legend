@@ -4,12 +4,12 @@
 //   mirror SHAPE              SHAPE is / \ | or -
 //   skip                      jumps over the next cell
 //   test MOVE MOVE CONDITION  makes the first move if the condition holds, and else the second
-//   choose MOVE,MOVE,… WORDS  makes one of two or more different moves, listed as choice := WORDS
+//   choose MOVE,MOVE WORDS    makes one of two or more different moves, listed as choice := WORDS
 //   quote WORDS               begins text that ends at the same symbol, listed after WORDS
 //   do WORDS                  any other action, listed as WORDS
 //   stop                      ends the program
 //   start DIRECTION           the pointer begins on the first start symbol, heading this way
-//   heading DIRECTION …       any meaning but start, for a pointer that arrives heading this way
+//   heading DIRECTION REST    REST is any meaning but start, for a pointer that arrives this way
 //
 // DIRECTION is north, east, south or west. A symbol may have one plain line, and one for each
 // heading, which overrides the plain one. Where no line applies, the symbol is undefined.

@@ -199,6 +199,9 @@ test "the warnings aren't lost with the listing" with scenarios {
 
 const countdown_grid: Str = embed "../examples/countdown.grid"
 const countdown_listing: Str = embed "../examples/countdown.listing"
+const coin_grid: Str = embed "../examples/coin.grid"
+const coin_legend: Str = embed "../examples/coin.legend"
+const coin_listing: Str = embed "../examples/coin.listing"
 const robot_grid: Str = embed "../examples/robot.grid"
 const robot_legend: Str = embed "../examples/robot.legend"
 const robot_listing: Str = embed "../examples/robot.listing"
@@ -209,6 +212,7 @@ test "the examples" with scenarios {
     expect run_command("", input: countdown_grid) == CommandResult { stdout: countdown_listing }
     expect run_command("-l robot.legend", input: robot_grid)
       == CommandResult { stdout: robot_listing }
+    expect run_with([coin_legend], coin_grid) == CommandResult { stdout: coin_listing }
   })
 }
 

@@ -1,0 +1,6 @@
+edges stop
+$  start east
+?  choose north,south toss a coin
+/  mirror /
+*  do cheer
+*  heading south do groan
