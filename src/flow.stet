@@ -100,7 +100,6 @@ fn Walk.new(traced: Trace) -> Walk {
   var node_at = List<Size?>.filled(traced.steps.size, none)
   for position, step in traced.steps {
     invariant nodes.size > 0 and are_steps(traced, nodes) and is_numbering(traced, nodes, node_at)
-    invariant every node in nodes { node.next.is_empty() }
     invariant every other, found in node_at {
       (found is not none)
         == (other < position and not only_moves(traced.program, traced.steps[other]))
@@ -147,6 +146,8 @@ fn Walk.node_from(edit self, traced: Trace, from: Size) -> Size {
   var passed = List<Size>(), position = from
   while @node_at[position] is none and not @is_passed[position] {
     invariant position < traced.steps.size and @is_passed.size == traced.steps.size
+
+    // The pointer gets from `from` to here without doing anything.
     invariant glides(traced.program, traced.steps[from], traced.steps[position])
     invariant every other, is_passed in @is_passed {
       if is_passed { @node_at[other] is not none or passed.has(other) }

@@ -156,6 +156,8 @@ pub fn draw_map(traced: Trace) -> Text {
   var lines = "", unused_count = 0
   for row in 0..drawn.height() {
     invariant lines == lines_above(traced, row) and unused_count == unused_above(traced, row)
+
+    // Each X is in the text, so the count can't overflow.
     invariant 0 <= unused_count <= lines.size
 
     marks = row_marks(usage, drawn, row, ends[row])
