@@ -1,14 +1,16 @@
 # Notes
 
 ## Open questions
-- How should a warning join three headings? The ticket only shows two. It says
-  `heading north or east or south`.
+- What should the map show where a path runs through a remark? The ticket leaves a remark blank, but
+  a blank on the map says that no path touches the cell, and rules 2 and 9 forbid that. So such a
+  cell keeps its `.` or `~`, and only the rest of the remark is blank.
 
 ## Rules that must always hold
 1. The listing does what my grid does: the same actions in the same order, whichever way each test
    comes out.
 2. Both outcomes of every test are followed, and no cell on those paths is marked unused.
-3. A cell that no path touches is marked unused, and no step is listed that can't be reached.
+3. A cell that no path touches is marked unused, unless it's in a remark, where it's left blank. No
+   step is listed that can't be reached.
 4. A cell that's crossed in two directions, or both inside and outside quotes, is two separate
    steps, and no step is listed twice.
 5. A symbol inside quotes is only text. It never turns, tests or stops.
@@ -20,6 +22,9 @@
 9. Every move of every choice is followed, the listing does what my grid does whichever is picked,
    and no cell on those paths is marked unused.
 10. With `edges stop`, no path, skip or text ever comes back in at the opposite edge.
+11. Adding a valid `remarks` line never changes the listing, the warnings or the exit code.
+12. The map's count is the number of its `X`s.
+13. A legend that was accepted before there were `remarks` lines gives the same map.
 
 ## Other rules
 - A cell is one Unicode code point, however wide a terminal draws it. A byte-order mark is ignored,
@@ -30,7 +35,9 @@
   one for each heading. A second `edges` line is refused even if it agrees with the first.
 - A start symbol's line for a heading applies at the very first step too.
 - A choice's moves only have to differ in name, so `ahead,east` is allowed.
-- A warning names headings only if the legend has some line for its symbol.
+- A warning names headings only if the legend has some line for its symbol, other than `remarks`.
+  Three read `heading north or east or south`.
+- A second `remarks` line is refused even if it agrees with the first. A blank can't begin a remark.
 - A symbol that the legend lacks is fine in quoted text or where it's never reached. Elsewhere it
   ends its path, and the other paths are still translated.
 - Quoted text has no escapes. If it isn't closed, it runs around the grid to its own opening quote.
