@@ -23,6 +23,7 @@ pub type Legend {
   headed: Map<(Char, Direction), Meaning> = Map(),
   starts: Map<Char, Direction> = Map(),
   edges: Edges? = none,
+  remark_symbol: Char? = none,
 }
 
 pub const default_text: Str = embed "default.legend"
@@ -35,6 +36,8 @@ pub table Mistake   | message: Str {
   repeated_heading  | "this symbol is already defined for that heading"
   repeated_edges    | "the edges are already set"
   unknown_edges     | "expected stop or wrap"
+  repeated_remarks  | "the symbol for remarks is already set"
+  no_remark_symbol  | "expected one character, the symbol that begins a remark"
   unknown_kind      | "expected go, mirror, skip, test, choose, quote, do, stop, start or heading"
   misplaced         | "a heading can't be followed by start or another heading"
   unknown_direction | "expected north, east, south or west"
@@ -59,6 +62,10 @@ pub fn Legend.wraps(self) -> Bool { @edges != :stop }
 pub fn Legend.start_heading(self, symbol: Char) -> Direction? {
   if grid.is_blank(symbol) { return none }
   @starts.get(symbol)
+}
+
+pub fn Legend.begins_remark(self, symbol: Char) -> Bool {
+  @remark_symbol == symbol and not grid.is_blank(symbol)
 }
 
 pub fn Legend.has_heading_for(self, symbol: Char) -> Bool {
@@ -93,6 +100,7 @@ fn Legend.add_line(edit self, line: Str) {
   if words.any(word => word.chars.any(c => c.is_unsafe_to_print())) { fail Mistake.unprintable }
 
   if first == "edges" { return @set_edges(words[1..]) }
+  if first == "remarks" { return @set_remark_symbol(words[1..]) }
 
   [symbol] = first.char_list() else fail Mistake.long_symbol
   if words.get(1) == "heading" {
@@ -107,6 +115,14 @@ fn Legend.set_edges(edit self, words: [Str]) {
   word = words.first() else fail Mistake.unknown_edges
   @edges = Edges.from_name(word) else fail Mistake.unknown_edges
   if words.size > 1 { fail Mistake.extra_words }
+}
+
+fn Legend.set_remark_symbol(edit self, words: [Str]) {
+  if @remark_symbol is not none { fail Mistake.repeated_remarks }
+  word = words.first() else fail Mistake.no_remark_symbol
+  [symbol] = word.char_list() else fail Mistake.no_remark_symbol
+  if words.size > 1 { fail Mistake.extra_words }
+  @remark_symbol = symbol
 }
 
 fn Legend.define_plain(edit self, symbol: Char, words: [Str]) {

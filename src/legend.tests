@@ -61,6 +61,26 @@ test "the edges wrap unless a line says that they stop, and there's one such lin
   }
 }
 
+test "a line anywhere names the symbol that begins a remark, which keeps its own meanings" {
+  symbol = each(";/r※😀\u{200b}".char_list())
+  lines: List<Text> = ["remarks {symbol}", "{symbol} do ring", "{symbol} heading west stop"]
+  found = parse(each(lines, lines.reversed()).join("\n"))
+  expect found.begins_remark(symbol) and not found.begins_remark('a')
+  expect found.meaning_of(symbol, :east) == :action("ring")
+  expect found.meaning_of(symbol, :west) == :stop
+}
+
+expect parse("remarks ;").meaning_of(';', :east) == :undefined
+expect not parse("// remarks ;\n; do remarks ;").begins_remark(';')
+expect parse(default_text).remark_symbol is none
+
+test "there's one line for remarks at most" {
+  expect parse("remarks ;\n@ stop\nremarks {each(";", "%")}") fails BadLine {
+    number: 3,
+    mistake: :repeated_remarks,
+  }
+}
+
 test "a symbol has one line for each heading" {
   expect parse(
     "a heading east stop\nb heading east stop\na stop\na heading east stop"
@@ -94,6 +114,7 @@ fn random_line(edit rng: random.Rng) -> Text {
     "h do",
     "j choose left,skip a coin",
     "edges stop",
+    "remarks ;",
     "i start north",
     "@ heading west go back",
   ]
@@ -145,6 +166,16 @@ test "a mistake is reported with its line" {
     ("edges stop now", :extra_words),
     ("Edges stop", :long_symbol),
     ("a edges stop", :unknown_kind),
+    ("remarks", :no_remark_symbol),
+    ("remarks \u{a0}", :no_remark_symbol),
+    ("remarks ;;", :no_remark_symbol),
+    ("remarks //", :no_remark_symbol),
+    ("remarks e\u{301}", :no_remark_symbol),
+    ("remarks \u{1b}", :unprintable),
+    ("remarks ; %", :extra_words),
+    ("remarks ; // mine", :extra_words),
+    ("remarks;", :long_symbol),
+    ("a remarks ;", :unknown_kind),
     ("a choose", :too_few_moves),
     ("a choose left toss", :too_few_moves),
     ("a choose left ,right toss", :too_few_moves),

@@ -493,3 +493,16 @@ test "a choice that repeats a move is refused" with scenarios {
       == refusal("my.legend: line 2: a choice's moves have to be different")
   })
 }
+
+test "a wrong line for remarks is refused, and so is a second one" with scenarios {
+  with_tool(() => {
+    expected = "expected one character, the symbol that begins a remark"
+    expect run_with(["@ stop", "remarks ;;"], "@\n") == refusal("my.legend: line 2: {expected}")
+    expect run_with(["@ stop", "// no symbol follows", "remarks"], "@\n")
+      == refusal("my.legend: line 3: {expected}")
+    expect run_with(["remarks ; too", "@ stop"], "@\n")
+      == refusal("my.legend: line 1: expected the end of the line")
+    expect run_with(["remarks ;", "@ stop", "remarks ;"], "@\n")
+      == refusal("my.legend: line 3: the symbol for remarks is already set")
+  })
+}
