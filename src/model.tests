@@ -39,23 +39,30 @@ pub type Model {
   pub readonly rows: List<List<Char>>,
   definitions: Map<(Char, Text), List<Text>>,
   wraps: Bool,
+  remark: Char?,
 }
 
 // The rows are filled out to one length.
 pub fn of(drawing: Str, legend: Str) -> Model {
   width = drawing.lines().map(line => line.char_count()).max() else 0
-  var definitions = Map<(Char, Text), List<Text>>(), wraps = true
+  var definitions = Map<(Char, Text), List<Text>>(), wraps = true, remark: Char? = none
   for line in legend.lines() {
     (symbol, words) = (line.char_list()[0], line.words().map(word => "{word}"))
     match words {
       ["edges", edges] => wraps = edges == "wrap"
+      ["remarks", word] => remark = word.char_list()[0]
       [_, "heading", heading, ..] => definitions[(symbol, heading)] = words[3..]
       else => definitions[(symbol, "")] = words[1..]
     }
   }
 
   for blank in blanks { definitions[(blank, "")] = ["go", "ahead"] }
-  Model { rows: drawing.lines().map(line => line.pad_end(width).char_list()), definitions, wraps }
+  Model {
+    rows: drawing.lines().map(line => line.pad_end(width).char_list()),
+    definitions,
+    wraps,
+    remark,
+  }
 }
 
 pub fn Model.first(self) -> Pointer {
@@ -201,6 +208,11 @@ pub fn name_of(symbol: Char) -> Text {
 // The rows of marks that a map should have.
 pub fn Model.marks(self) -> List<List<Char>> {
   var marks = @rows.map(row => row.map(symbol => if blanks.has(symbol) { Char(' ') } else { 'X' }))
+  for y, row in @rows {
+    first = row.find_where(symbol => @remark == symbol) else continue
+    for x in first..row.size { marks[y][x] = ' ' }
+  }
+
   steps = @reachable().keys().filter(at => @has(at))
   for at in steps {
     over = @forward(at)

@@ -160,6 +160,7 @@ test "a wide grid with short rows is translated as the model says" (seed: u32) {
   check(drawing)
   check(drawing, "{model.legend_text}\nedges stop")
   check(samples.with_any_blanks(edit rng, drawing))
+  check(drawing, "{model.legend_text}\nremarks a")
 }
 
 // The lines of the text, with an ordinary space for each blank, and none at their ends.
@@ -274,6 +275,8 @@ fn random_legend(edit rng: random.Rng, symbols: [Char]) -> Text {
     lines.push(pick(edit rng, ["edges stop", "edges stop", "edges wrap"]))
   }
 
+  if rng.chance(0.5) { lines.push("remarks {symbols[rng.below(symbols.size)]}") }
+
   rng.shuffle(edit lines)
   lines.join("\n")
 }
@@ -287,6 +290,23 @@ test "so is one whose legend has every form of line" (seed: u32) {
     check(drawing, legend_text)
     check(samples.with_any_blanks(edit rng, drawing), legend_text)
   }
+}
+
+test "a line for remarks changes nothing but some of the map's Xs, and its count" (seed: u32) {
+  var rng = random.new(seed)
+  symbols = "ab>/\"é→(\{}".char_list()
+  var lines = random_legend(edit rng, symbols).lines().map(line => "{line}")
+  lines.retain(line => not line.starts_with("remarks"))
+  drawing = random_grid(edit rng, symbols + [';', ' ', ' '])
+  before = translation_of(drawing, lines.join("\n"))
+  lines.insert(rng.between(0, lines.size), "remarks {pick(edit rng, [";", "a", "/", "\"", "é"])}")
+  after = translation_of(drawing, lines.join("\n"))
+  expect after.listing == before.listing and after.warnings == before.warnings
+
+  // No symbol of the drawing is an X, so all but the one in the first line are marks.
+  expect after.map.starts_with("Map: {after.map.count("X") - 1} unused")
+  expect plain_lines(after.map.replace("X", " "))[1..]
+    == plain_lines(before.map.replace("X", " "))[1..]
 }
 
 test "the pointer begins as if it had arrived on the start symbol" {

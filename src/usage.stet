@@ -1,6 +1,6 @@
 // Which cells a trace uses, and the map that shows them.
 import ./grid { Cell, Grid, is_blank }
-import ./pointer { Step }
+import ./pointer { Program, Step }
 import ./tracing { Trace }
 
 pub type Use = visited | skipped | unused
@@ -10,13 +10,21 @@ pub type Usage { visited: Set<Cell>, skipped: Set<Cell> }
 // A wider grid is left out from beside its map, where it would make a terminal's lines wrap.
 const widest_grid_shown = 36
 
-// What the map has to show for a cell. A trace has exactly the steps that can be reached.
+// A remark runs from a row's first remark symbol, itself included, to the end of that row.
+pub spec fn is_in_remark(program: Program, cell: Cell) -> Bool {
+  program.grid.has(cell) and any column in 0..=cell.column {
+    program.legend.begins_remark(program.grid.symbol_at(Cell { row: cell.row, column }))
+  }
+}
+
+// What the map has to show for a cell. A trace has exactly the steps that can be reached. A remark
+// doesn't stop the pointer, so a path is shown even there.
 pub spec fn mark_for(traced: Trace, cell: Cell) -> u8 {
   drawn = traced.program.grid
   if not drawn.has(cell) { return ' ' }
   if any step in traced.steps { step.cell == cell } { return '.' }
   if any step in traced.steps { traced.program.jumps_over(step, cell) } { return '~' }
-  if is_blank(drawn.symbol_at(cell)) { ' ' } else { 'X' }
+  if is_blank(drawn.symbol_at(cell)) or is_in_remark(traced.program, cell) { ' ' } else { 'X' }
 }
 
 spec fn marks_for(traced: Trace, row: Size) -> [u8] {
@@ -97,11 +105,11 @@ pub proof fn no_cell_on_a_path_is_unused(traced: Trace, path: [Step]) {
   tracing.has_every_path(traced, path)
 }
 
-table mark(use: Use, is_blank: Bool) -> u8 {
-  :visited | _     => '.'
-  :skipped | _     => '~'
-  :unused  | false => 'X'
-  :unused  | true  => ' '
+table mark(use: Use, is_blank: Bool, is_remark: Bool) -> u8 {
+  :visited | _     | _     => '.'
+  :skipped | _     | _     => '~'
+  :unused  | false | false => 'X'
+  :unused  | _     | _     => ' '
 }
 
 // How many of each row's marks to draw. The rest are blanks at the end of a line, and a few long
@@ -129,18 +137,24 @@ fn row_ends(usage: Usage, drawn: Grid) -> List<Size> {
   ends
 }
 
-fn row_marks(usage: Usage, drawn: Grid, row: Size, end: Size) -> Text {
-  require row < drawn.height(), end <= drawn.width
+fn row_marks(usage: Usage, program: Program, row: Size, end: Size) -> Text {
+  require row < program.grid.height(), end <= program.grid.width
   claim result.size == end
   claim every column in 0..end {
-    result[column]
-      == mark(usage.use_of(Cell { row, column }), is_blank(drawn.symbol_at(Cell { row, column })))
+    cell = Cell { row, column }
+    result[column] == mark(
+      usage.use_of(cell),
+      is_blank(program.grid.symbol_at(cell)),
+      is_in_remark(program, cell),
+    )
   }
 
-  var marks = ""
+  var marks = "", is_remark = false
   for column in 0..end {
     cell = Cell { row, column }
-    marks.push(mark(usage.use_of(cell), is_blank(drawn.symbol_at(cell))))
+    symbol = program.grid.symbol_at(cell)
+    if program.legend.begins_remark(symbol) { is_remark = true }
+    marks.push(mark(usage.use_of(cell), is_blank(symbol), is_remark))
   }
 
   marks
@@ -160,7 +174,7 @@ pub fn draw_map(traced: Trace) -> Text {
     // Each X is in the text, so the count can't overflow.
     invariant 0 <= unused_count <= lines.size
 
-    marks = row_marks(usage, drawn, row, ends[row])
+    marks = row_marks(usage, traced.program, row, ends[row])
     prove every column in 0..drawn.width {
       mark_for(traced, Cell { row, column })
         == if column < marks.size { marks[column] } else { ' ' }

@@ -1,3 +1,5 @@
+import ./grid
+import ./legend
 import ./samples { program_of }
 import ./tracing
 
@@ -30,4 +32,25 @@ test "a wide grid isn't shown beside its map" {
 test "row numbers line up" {
   lines = map_of("@" + "\n".repeat(10)).lines()
   expect lines[1] == "   1" and lines[2] == " 1 .   @" and lines[11] == "10"
+}
+
+// Each row's marks, when a ; begins a remark. These drawings have fewer than ten rows.
+fn marks_with_remarks(drawing: Str) -> List<Text> {
+  meanings = legend.parse(legend.default_text + "remarks ;\n; do ring")
+  drawn = grid.parse(drawing)
+  lines = draw_map(tracing.follow(Program { grid: drawn, legend: meanings })).lines()
+  lines[2..].map(line => "{line.pad_end(80)[2..2 + drawn.width].trim_end()}")
+}
+
+test marks_with_remarks {
+  "@1;2;3"          => [".X"]
+  "@;1\n234\n;5\n6" => [".", "XXX", "", "X"]
+  "@ \"a;b\" 1"     => [". XX"]
+}
+
+test "a path is shown even where it runs through a remark" {
+  expect marks_with_remarks(";1 #2@3") == ["....~."]
+  expect marks_with_remarks("#;@1") == [".~."]
+  expect marks_with_remarks("\"a;b\"@1") == ["......"]
+  expect marks_with_remarks("  v\n;1#2\n1;34\n  @") == ["...", "  .", "X ~", "  ."]
 }
