@@ -83,3 +83,13 @@ code=0
 [ "$code" = 1 ]
 seq 50000 | sed "s/.*/untangle: 2:&: the legend doesn't define é (U+00E9) heading north or south/" \
   | cmp - err
+
+# A remark fills a long row, and another ends each of many short rows. The pointer goes down the
+# first column or along the long remark.
+printf 'remarks ;\nv go south\n; go ahead\nx go ahead\n' > remarks.legend
+for first in v x; do
+  { printf '%s;' "$first"; repeat x 1000000; echo; repeat ' x;x;\n' 300000; } > sparse.grid
+  timeout 30 "$PROGRAM" sparse.grid --legend remarks.legend > out
+  expect_lines 1 'Map: 300,000 unused'
+  expect_lines 300001 X  # The map's first line has one too.
+done
