@@ -12,8 +12,10 @@ const widest_grid_shown = 36
 
 // A remark runs from a row's first remark symbol, itself included, to the end of that row.
 pub spec fn is_in_remark(program: Program, cell: Cell) -> Bool {
-  program.grid.has(cell) and any column in 0..=cell.column {
-    program.legend.begins_remark(program.grid.symbol_at(Cell { row: cell.row, column }))
+  program.grid.has(cell) and any first: Cell {
+    first.row == cell.row
+      and 0 <= first.column <= cell.column
+      and program.legend.begins_remark(program.grid.symbol_at(first))
   }
 }
 
@@ -151,6 +153,8 @@ fn row_marks(usage: Usage, program: Program, row: Size, end: Size) -> Text {
 
   var marks = "", is_remark = false
   for column in 0..end {
+    invariant is_remark == is_in_remark(program, Cell { row, column: column - 1 })
+
     cell = Cell { row, column }
     symbol = program.grid.symbol_at(cell)
     if program.legend.begins_remark(symbol) { is_remark = true }
@@ -182,12 +186,21 @@ pub fn draw_map(traced: Trace) -> Text {
 
     prove marks + repeated_byte(' ', drawn.width - marks.size) == marks_for(traced, row)
     line = "{"{row + 1}".pad_start(margin_width(drawn))} {marks}{shown_beside(drawn, row)}"
+    proof trimming_keeps_each_x(line)
     lines.add("{line.trim_end_chars(" ")}\n")
     unused_count += marks.bytes.count(mark => mark == 'X')
   }
 
   count = unused_count.with_noun("unused symbol")
   "Map: {count}  (X unused, . used, ~ only skipped)\n{ruler_line(drawn)}{lines}"
+}
+
+proof fn trimming_keeps_each_x(line: [u8]) {
+  claim line.count(mark => mark == 'X') <= line.trim_end_chars(" ").size
+
+  kept = line.trim_end_chars(" ").size
+  prove line[kept..].count(mark => mark == 'X') == 0
+  prove line == line[..kept] + line[kept..]
 }
 
 fn margin_width(drawn: Grid) -> Size { "{drawn.height()}".size }
