@@ -68,6 +68,8 @@ pub fn Legend.begins_remark(self, symbol: Char) -> Bool {
   @remark_symbol == symbol and not grid.is_blank(symbol)
 }
 
+pub spec fn Legend.without_remarks(self) -> Legend { Legend { ..self, remark_symbol: none } }
+
 pub fn Legend.has_heading_for(self, symbol: Char) -> Bool {
   Direction.all.any(heading => @headed.has((symbol, heading)))
 }
