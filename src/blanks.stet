@@ -39,13 +39,6 @@ pub proof fn blanks_are_alike(a: Trace, b: Trace) {
 proof fn has_same_remarks(a: Program, b: Program) {
   require differ_only_in_blanks(a, b)
   claim every cell: Cell { usage.is_in_remark(a, cell) == usage.is_in_remark(b, cell) }
-
-  prove every cell: Cell {
-    if a.grid.has(cell) {
-      a.legend.begins_remark(a.grid.symbol_at(cell))
-        == b.legend.begins_remark(b.grid.symbol_at(cell))
-    }
-  }
 }
 
 // A blank never begins a text, so swapping one can't end a text either.

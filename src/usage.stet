@@ -197,10 +197,6 @@ pub fn draw_map(traced: Trace) -> Text {
 
 proof fn trimming_keeps_each_x(line: [u8]) {
   claim line.count(mark => mark == 'X') <= line.trim_end_chars(" ").size
-
-  kept = line.trim_end_chars(" ").size
-  prove line[kept..].count(mark => mark == 'X') == 0
-  prove line == line[..kept] + line[kept..]
 }
 
 fn margin_width(drawn: Grid) -> Size { "{drawn.height()}".size }
