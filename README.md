@@ -110,6 +110,27 @@ examples/coin.legend has a start, a choice, a heading and edges that stop:
     2  ...     $ ?
     3    .       *
 
+A legend may have one line, anywhere, that names the symbol that begins a remark. On each row, a
+remark runs from the first such symbol, itself included, to the end of the row. It's left blank on
+the map, and isn't counted among the unused symbols. With this legend:
+
+    remarks ;
+    a  do wave
+    @  stop
+
+the grid `a@ aa ; waves` has this map:
+
+    Map: 2 unused symbols  (X unused, . used, ~ only skipped)
+      1234567890123
+    1 .. XX           a@ aa ; waves
+
+The symbol is any one character that a legend can define. The line isn't a meaning, so the symbol
+may have lines of its own too, and it begins a remark even between quotes.
+
+**A remark is still part of the grid**, so the line never changes the listing, the warnings or the
+exit code. The pointer can run into a remark, or begin on a start symbol that's in one. The cells
+that it lands on or jumps over are then marked `.` or `~`, as they are anywhere else.
+
 ## Reading the listing
 
 A *step* is a cell, the direction that the pointer arrives in, and whether it's inside quotes. The
@@ -148,7 +169,11 @@ Proved, for every grid and legend:
   each step that does something once, and no step that can't be reached. The tests of `choice` lead
   where the move that was picked does, and the variable `entry` changes none of that.
 - The map has `.` exactly where such a step lands in the grid, `~` where one only jumps over, and
-  `X` on every other symbol. Its count is the number of `X`s.
+  `X` on every other symbol that isn't in a remark. The rest is blank. Its count is the number of
+  `X`s.
+- Naming a symbol for remarks changes no path and no step's meaning, and so neither the exit code
+  nor which cells get a warning. The only marks that it changes are the `X`s in remarks, which
+  become blank (src/remarks.stet).
 - Swapping one kind of blank for another in a grid changes no path and no mark, and so neither the
   count nor the exit code (src/blanks.stet).
 - The listing and the map are what's printed. The exit code is then 1 if a path reaches an undefined
@@ -177,7 +202,9 @@ Only tested:
   `stop: off the edge`, `do nothing` or a jump, begin with `not `, `fail: ` or `}`, or end with `{`.
 - That the tests of `choice` are in the legend's order, with none for the last move.
 - Reading the files and the legend, and looking up a cell's symbol and its meaning. That includes
-  which of a symbol's lines applies, which symbols are starts, and which move each name stands for.
+  which of a symbol's lines applies, which symbols are starts, which one begins a remark, and which
+  move each name stands for.
+- That a `remarks` line leaves the listing and the warnings the same to the letter.
 - Which characters are blanks. The claims share that with the code. A test tries every character.
 - The map's ruler and the grid that's shown beside it, and the words of each warning and refusal.
 

@@ -21,6 +21,13 @@
 //
 //   edges wrap                opposite edges are joined, which is the default
 //   edges stop                leaving the grid ends the program
+//
+// One line, anywhere, may name the symbol that begins a remark. This legend has none.
+//
+//   remarks ;                 a remark runs from a row's first ; to the end of that row
+//
+// A remark is left blank on the map, and isn't counted as unused. It's still part of the grid, so a
+// path that runs into one is listed and marked as usual, and the symbol may have lines of its own.
 
 >  go east
 <  go west
