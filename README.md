@@ -154,7 +154,7 @@ Steps that only move the pointer have no line, and a quoted text is one line.
 
 The claims on `translate`, in src/translation.stet, are the place to start.
 
-Proved, for every grid and legend:
+Proved, for every grid and legend, once they've been read:
 - The pointer begins on the first start symbol in reading order, or else at the top left, heading
   east.
 - Arrows, turns, mirrors, skips and edges send the pointer where geometry says, and a test makes its
@@ -164,49 +164,53 @@ Proved, for every grid and legend:
 - A symbol inside quotes never turns, tests or stops the pointer.
 - Tracing finds exactly the steps that can be reached, with both outcomes of every test and every
   move of every choice, and finds each once.
-- The flow graph that the listing is made from does what the grid does: the same actions, tests,
-  choices and quoted texts in the same order, whichever way each test or choice comes out. It has
-  each step that does something once, and no step that can't be reached. The tests of `choice` lead
-  where the move that was picked does, and the variable `entry` changes none of that.
-- The map has `.` exactly where such a step lands in the grid, `~` where one only jumps over, and
-  `X` on every other symbol that isn't in a remark. The rest is blank. Its count is the number of
-  `X`s.
-- Naming a symbol for remarks changes no path and no step's meaning, and so neither the exit code
-  nor which cells get a warning. The only marks that it changes are the `X`s in remarks, which
-  become blank (src/remarks.stet).
+- The listing is made from a *flow graph*, which says which step can follow which. That graph does
+  what the grid does: the same actions, tests, choices and quoted texts in the same order, whichever
+  way each test or choice comes out. It has each step that does something once, and no step that
+  can't be reached. The added variables `choice` and `entry` change none of that.
+- The map has `.` on each cell that the pointer can land on, `~` on each that it can only jump over,
+  and `X` on every other symbol that isn't in a remark. The rest is blank. Its count is the number
+  of `X`s.
+- Naming a symbol for remarks changes neither the paths, what each step does, the exit code nor
+  which cells get a warning. On the map, it only blanks the `X`s in remarks (src/remarks.stet).
 - Swapping one kind of blank for another in a grid changes no path and no mark, and so neither the
   count nor the exit code (src/blanks.stet).
-- The listing and the map are what's printed. The exit code is then 1 if a path reaches an undefined
-  symbol, and otherwise 0. If the grid or the legend is refused, or the listing is lost,
-  it's neither.
 - There's one warning for each reached cell with an undefined symbol, in order of row and then
-  column, and a line is logged for each, even if the listing is lost.
-- A grid's text is refused just if it has no cells, or has a tab or a control character.
-- Parsing and translation never run forever, even if the drawn program would. Parsing never crashes,
-  and translation can only do so in the ways below.
+  column. Each is sent to standard error, even if the listing can't be written.
 
-Checked on every run:
+Proved about the command as a whole:
+- A translation exits with 0 or 1 only if it printed the listing and the map. The code is 1 if a
+  path reaches an undefined symbol. A refused input or a failed write exits with 2 or 3.
+- A grid in UTF-8 is refused if it has no cells, or has a character that's unsafe to print, even in
+  a remark. Those are tabs, control characters, Unicode's line and paragraph separators, and the
+  invisible marks that set the direction of text. Nothing else in its text gets it refused.
+- Parsing and translation never run forever, even if the drawn program would. Parsing never crashes,
+  and translation can only crash if one of the checks below fails.
+
+Checked on every run, which crashes if a check fails:
 - That the listing's blocks, loops, choices and jumps follow the flow graph, and have each of its
-  steps once. The check is proved to accept no wrong listing, by the meaning that src/control.stet
-  gives to the lines. The code that arranges them isn't proved, so a bug there would be a crash.
-- Three assumptions of that code: the start reaches every step, each loop has been given one entry,
-  and the dominators form a tree. Stet's graph library also checks its own work in ten functions,
-  which `translate` lists.
+  steps once. The code that arranges them isn't proved, but the check is proved to accept no wrong
+  arrangement. src/control.stet says what each kind of line means.
+- Three things that this code assumes: the start reaches every step, each loop has been given one
+  entry, and the dominators form a tree. Stet's graph library also checks its own work in ten
+  functions, which `translate` lists.
 
 Only tested:
-- That none of those checks ever fails, so "always finishes" isn't proved in full. The tests
-  translate thousands of random grids and legends, and every flow graph of up to five steps.
-- How each line is spelled: its keywords, its `not`, its label, and its coordinates and arrow. The
-  same tests run the printed text along every path, beside a separate model of the language.
+- That none of those checks ever fails, and so that every valid grid and legend get a listing. The
+  tests translate thousands of random grids and legends, and every flow graph of up to five steps.
+- Reading the files and the legend, including which legends are refused, and looking up a cell's
+  symbol and its meaning. The proofs trust this for which of a symbol's lines applies, which symbols
+  are starts, which one begins a remark, whether the edges stop, and which move each name stands for.
+- Turning each checked line into text: its words, keywords, `not`, label, coordinates and arrow. The
+  tests run the printed text along every path, beside a separate model of the language.
 - Which of a legend's words get backticks. It's only proved that they never come out as `stop`,
   `stop: off the edge`, `do nothing` or a jump, begin with `not `, `fail: ` or `}`, or end with `{`.
 - That the tests of `choice` are in the legend's order, with none for the last move.
-- Reading the files and the legend, and looking up a cell's symbol and its meaning. That includes
-  which of a symbol's lines applies, which symbols are starts, which one begins a remark, and which
-  move each name stands for.
 - That a `remarks` line leaves the listing and the warnings the same to the letter.
-- Which characters are blanks. The claims share that with the code. A test tries every character.
-- The map's ruler and the grid that's shown beside it, and the words of each warning and refusal.
+- Which characters are blanks. A test tries every character.
+- The map's ruler, and the grid that's shown beside it.
+- The text of each warning and refusal, including the cell and the symbol that it names, and which
+  failures exit with 2 and which with 3.
 
 The only limits on size are memory, which no proof covers, and the graph library's billion nodes or
 edges. A million cells in a line take about a second. But time grows with the number of steps times
