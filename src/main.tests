@@ -650,3 +650,48 @@ test "a start symbol in a remark still counts, and the map shows where it leads"
     }
   })
 }
+
+test "a remark's symbol in a quoted text is only text" with scenarios {
+  with_tool(() => {
+    lines: List<Str> = [
+      "remarks ;",
+      "\" quote push",
+      ", do print character",
+      "9 do push 9",
+      "@ stop",
+    ]
+    expected = """
+      1:1 →  push "a;b"
+      1:6 →  print character
+      1:7 →  stop
+
+      Map: 2 unused symbols  (X unused, . used, ~ only skipped)
+        123456789012345
+      1 ....... XX        "a;b",@ 99 ; hi
+
+      """
+    expect run_with(lines, "\"a;b\",@ 99 ; hi\n") == CommandResult { stdout: expected }
+    expect run_with([legend.default_text, "remarks ;"], `"a;b",,,@ 99`).stdout
+      .contains("Map: 2 unused symbols")
+  })
+}
+
+test "so it is where a path crosses it outside quotes, but not in a text that's never reached"
+    with scenarios {
+  with_tool(() => {
+    lines: List<Str> = ["remarks ;", "edges stop", "; do emit", "\" quote push", arrows]
+    expected = """
+      1:1 →  push "a;b"
+      1:3 ↑  emit
+      0:3 ↑  stop: off the edge
+
+      Map: 3 unused symbols  (X unused, . used, ~ only skipped)
+        12345678
+      1 ...... X   "a;b"v 9
+      2   ....       ^  <
+      3 XX         "c;d" 9
+
+      """
+    expect run_with(lines, "\"a;b\"v 9\n  ^  <\n\"c;d\" 9\n") == CommandResult { stdout: expected }
+  })
+}
