@@ -205,12 +205,22 @@ pub fn name_of(symbol: Char) -> Text {
   "{symbol} (U+{Text.from_chars(digits)})"
 }
 
+// The column where each row's remark begins, if it has one.
+fn Model.remark_columns(self) -> List<Int?> {
+  var rows = copy @rows
+  for at in @reachable() {
+    if at.quote is not none { rows[at.y][at.x] = ' ' }
+  }
+
+  rows.map(row => row.find_where(symbol => @remark == symbol))
+}
+
 // The rows of marks that a map should have.
 pub fn Model.marks(self) -> List<List<Char>> {
   var marks = @rows.map(row => row.map(symbol => if blanks.has(symbol) { Char(' ') } else { 'X' }))
-  for y, row in @rows {
-    first = row.find_where(symbol => @remark == symbol) else continue
-    for x in first..row.size { marks[y][x] = ' ' }
+  for y, column in @remark_columns() {
+    first = column else continue
+    for x in first..marks[y].size { marks[y][x] = ' ' }
   }
 
   steps = @reachable().keys().filter(at => @has(at))

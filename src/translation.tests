@@ -292,6 +292,21 @@ test "so is one whose legend has every form of line" (seed: u32) {
   }
 }
 
+// Texts run every way through these. The symbol for remarks may be undefined, or may act, turn,
+// skip, quote or start.
+test "so is one that's full of texts and remarks" (seed: u32) {
+  var rng = random.new(seed)
+  for _ in 0..5 {
+    lines: List<Text> = [
+      model.legend_text,
+      "S start {pick(edit rng, model.directions)}",
+      "remarks {pick(edit rng, [";", "a", "a", "T", "#", "'", "S"])}",
+      pick(edit rng, ["edges stop", "edges wrap"]),
+    ]
+    check(random_grid(edit rng, "\"\"'';;aaaTTT/\\#S    \u{a0}".char_list()), lines.join("\n"))
+  }
+}
+
 test "a line for remarks changes nothing but some of the map's Xs, and its count" (seed: u32) {
   var rng = random.new(seed)
   symbols = "ab>/\"é→(\{}".char_list()
