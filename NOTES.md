@@ -25,6 +25,7 @@
 11. Adding a valid `remarks` line never changes the listing, the warnings or the exit code.
 12. The map's count is the number of its `X`s.
 13. A legend that was accepted before there were `remarks` lines gives the same map.
+14. A symbol that a path reads inside quotes never begins a remark.
 
 ## Other rules
 - A cell is one Unicode code point, however wide a terminal draws it. A byte-order mark is ignored,
@@ -38,6 +39,8 @@
 - A warning names headings only if the legend has some line for its symbol, other than `remarks`.
   Three read `heading north or east or south`.
 - A second `remarks` line is refused even if it agrees with the first. A blank can't begin a remark.
+- A text's closing quote is read inside quotes, and its opening one isn't. That matters if the same
+  symbol is named for remarks.
 - A symbol that the legend lacks is fine in quoted text or where it's never reached. Elsewhere it
   ends its path, and the other paths are still translated.
 - Quoted text has no escapes. If it isn't closed, it runs around the grid to its own opening quote.

@@ -125,7 +125,11 @@ the grid `a@ aa ; waves` has this map:
     1 .. XX           a@ aa ; waves
 
 The symbol is any one character that a legend can define. The line isn't a meaning, so the symbol
-may have lines of its own too, and it begins a remark even between quotes.
+may have lines of its own too.
+
+Where any path reads the symbol inside quotes, it's only text, even if another path crosses it
+outside quotes. The row's remark then begins at its first other such symbol, if it has one. **In a
+text that's never reached, the symbol still begins a remark**, which hides any dead code after it.
 
 **A remark is still part of the grid**, so the line never changes the listing, the warnings or the
 exit code. The pointer can run into a remark, or begin on a start symbol that's in one. The cells

@@ -1,6 +1,7 @@
 // Proves that it makes no difference which kind of blank a grid has.
 import ./grid { Cell, is_blank }
 import ./pointer { Program, Step }
+import ./remarks
 import ./tracing { Trace }
 import ./usage
 
@@ -32,13 +33,16 @@ pub proof fn blanks_are_alike(a: Trace, b: Trace) {
 
   is_reached_in_both(a, b, a.steps.size)
   is_reached_in_both(b, a, b.steps.size)
-  has_same_remarks(a.program, b.program)
+  has_same_remarks(a, b)
 }
 
 // A blank never begins a remark.
-proof fn has_same_remarks(a: Program, b: Program) {
-  require differ_only_in_blanks(a, b)
-  claim every cell: Cell { usage.is_in_remark(a, cell) == usage.is_in_remark(b, cell) }
+proof fn has_same_remarks(a: Trace, b: Trace) {
+  require differ_only_in_blanks(a.program, b.program)
+  require every step: Step { a.steps.has(step) == b.steps.has(step) }
+  claim every cell: Cell {
+    remarks.is_in_remark(a, cell) == remarks.is_in_remark(b, cell)
+  }
 }
 
 // A blank never begins a text, so swapping one can't end a text either.

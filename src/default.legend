@@ -28,6 +28,7 @@
 //
 // A remark is left blank on the map, and isn't counted as unused. It's still part of the grid, so a
 // path that runs into one is listed and marked as usual, and the symbol may have lines of its own.
+// A ; that a path reads inside quotes begins no remark, though one in an unreached text does.
 
 >  go east
 <  go west

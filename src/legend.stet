@@ -64,7 +64,7 @@ pub fn Legend.start_heading(self, symbol: Char) -> Direction? {
   @starts.get(symbol)
 }
 
-pub fn Legend.begins_remark(self, symbol: Char) -> Bool {
+pub fn Legend.is_remark_symbol(self, symbol: Char) -> Bool {
   @remark_symbol == symbol and not grid.is_blank(symbol)
 }
 

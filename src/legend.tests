@@ -65,13 +65,13 @@ test "a line anywhere names the symbol that begins a remark, which keeps its own
   symbol = each(";/r※😀\u{200b}".char_list())
   lines: List<Text> = ["remarks {symbol}", "{symbol} do ring", "{symbol} heading west stop"]
   found = parse(each(lines, lines.reversed()).join("\n"))
-  expect found.begins_remark(symbol) and not found.begins_remark('a')
+  expect found.is_remark_symbol(symbol) and not found.is_remark_symbol('a')
   expect found.meaning_of(symbol, :east) == :action("ring")
   expect found.meaning_of(symbol, :west) == :stop
 }
 
 expect parse("remarks ;").meaning_of(';', :east) == :undefined
-expect not parse("// remarks ;\n; do remarks ;").begins_remark(';')
+expect not parse("// remarks ;\n; do remarks ;").is_remark_symbol(';')
 expect parse(default_text).remark_symbol is none
 
 test "there's one line for remarks at most" {

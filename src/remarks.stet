@@ -1,8 +1,60 @@
-// Proves that naming a symbol for remarks changes nothing but which cells are marked X.
+// Finds the remarks, and proves that they change no path and only hide their own Xs.
 import ./grid { Cell }
 import ./pointer { Program, Step }
 import ./tracing { Trace }
 import ./usage
+
+spec fn is_read_in_quotes(traced: Trace, cell: Cell) -> Bool {
+  any step in traced.steps { step.cell == cell and step.quote is not none }
+}
+
+// A symbol inside quotes is only text, even if another path crosses it outside them.
+pub spec fn can_begin_remark(traced: Trace, cell: Cell) -> Bool {
+  traced.program.grid.has(cell)
+    and traced.program.legend.is_remark_symbol(traced.program.grid.symbol_at(cell))
+    and not is_read_in_quotes(traced, cell)
+}
+
+// A remark runs from a row's first symbol that can begin one, itself included, to the row's end.
+pub spec fn is_in_remark(traced: Trace, cell: Cell) -> Bool {
+  traced.program.grid.has(cell) and any first: Cell {
+    first.row == cell.row and first.column <= cell.column and can_begin_remark(traced, first)
+  }
+}
+
+// The column where each row's remark begins, or the grid's width if it has none.
+pub fn first_columns(traced: Trace) -> List<Size> {
+  claim result.size == traced.program.grid.height()
+  claim every cell: Cell {
+    if traced.program.grid.has(cell) {
+      is_in_remark(traced, cell) == (cell.column >= result[cell.row])
+    }
+  }
+
+  quoted = quoted_remark_symbols(traced)
+  var columns = List<Size>.filled(traced.program.grid.height(), traced.program.grid.width)
+  for row, symbols in traced.program.grid.rows {
+    for column, symbol in symbols {
+      if traced.program.legend.is_remark_symbol(symbol) and not quoted.has(Cell { row, column }) {
+        columns[row] = column
+        break
+      }
+    }
+  }
+
+  columns
+}
+
+fn quoted_remark_symbols(traced: Trace) -> Set<Cell> {
+  var cells = Set<Cell>()
+  for step in traced.steps {
+    if step.quote is none { continue }
+    symbol = traced.program.grid.symbol_at(step.cell)
+    if traced.program.legend.is_remark_symbol(symbol) { cells.add(step.cell) }
+  }
+
+  cells
+}
 
 pub spec fn differ_only_in_remarks(a: Program, b: Program) -> Bool {
   identical(a.grid, b.grid) and identical(a.legend.without_remarks(), b.legend.without_remarks())
@@ -28,7 +80,7 @@ pub proof fn remarks_only_hide_their_own_xs(plain: Trace, remarked: Trace, cell:
   require identical(plain.program.grid, remarked.program.grid)
   require identical(plain.program.legend, remarked.program.legend.without_remarks())
   claim usage.mark_for(remarked, cell)
-    == if usage.mark_for(plain, cell) == 'X' and usage.is_in_remark(remarked.program, cell) {
+    == if usage.mark_for(plain, cell) == 'X' and is_in_remark(remarked, cell) {
       ' '
     } else {
       usage.mark_for(plain, cell)

@@ -1,6 +1,7 @@
 // Which cells a trace uses, and the map that shows them.
 import ./grid { Cell, Grid, is_blank }
-import ./pointer { Program, Step }
+import ./pointer { Step }
+import ./remarks { is_in_remark }
 import ./tracing { Trace }
 
 pub type Use = visited | skipped | unused
@@ -10,15 +11,6 @@ pub type Usage { visited: Set<Cell>, skipped: Set<Cell> }
 // A wider grid is left out from beside its map, where it would make a terminal's lines wrap.
 const widest_grid_shown = 36
 
-// A remark runs from a row's first remark symbol, itself included, to the end of that row.
-pub spec fn is_in_remark(program: Program, cell: Cell) -> Bool {
-  program.grid.has(cell) and any first: Cell {
-    first.row == cell.row
-      and 0 <= first.column <= cell.column
-      and program.legend.begins_remark(program.grid.symbol_at(first))
-  }
-}
-
 // What the map has to show for a cell. A trace has exactly the steps that can be reached. A remark
 // doesn't stop the pointer, so a path is shown even there.
 pub spec fn mark_for(traced: Trace, cell: Cell) -> u8 {
@@ -26,7 +18,7 @@ pub spec fn mark_for(traced: Trace, cell: Cell) -> u8 {
   if not drawn.has(cell) { return ' ' }
   if any step in traced.steps { step.cell == cell } { return '.' }
   if any step in traced.steps { traced.program.jumps_over(step, cell) } { return '~' }
-  if is_blank(drawn.symbol_at(cell)) or is_in_remark(traced.program, cell) { ' ' } else { 'X' }
+  if is_blank(drawn.symbol_at(cell)) or is_in_remark(traced, cell) { ' ' } else { 'X' }
 }
 
 spec fn marks_for(traced: Trace, row: Size) -> [u8] {
@@ -139,26 +131,19 @@ fn row_ends(usage: Usage, drawn: Grid) -> List<Size> {
   ends
 }
 
-fn row_marks(usage: Usage, program: Program, row: Size, end: Size) -> Text {
-  require row < program.grid.height(), end <= program.grid.width
+fn row_marks(usage: Usage, drawn: Grid, row: Size, end: Size, remark_column: Size) -> Text {
+  require row < drawn.height(), end <= drawn.width
   claim result.size == end
   claim every column in 0..end {
     cell = Cell { row, column }
-    result[column] == mark(
-      usage.use_of(cell),
-      is_blank(program.grid.symbol_at(cell)),
-      is_in_remark(program, cell),
-    )
+    result[column]
+      == mark(usage.use_of(cell), is_blank(drawn.symbol_at(cell)), column >= remark_column)
   }
 
-  var marks = "", is_remark = false
+  var marks = ""
   for column in 0..end {
-    invariant is_remark == is_in_remark(program, Cell { row, column: column - 1 })
-
     cell = Cell { row, column }
-    symbol = program.grid.symbol_at(cell)
-    if program.legend.begins_remark(symbol) { is_remark = true }
-    marks.push(mark(usage.use_of(cell), is_blank(symbol), is_remark))
+    marks.push(mark(usage.use_of(cell), is_blank(drawn.symbol_at(cell)), column >= remark_column))
   }
 
   marks
@@ -171,6 +156,7 @@ pub fn draw_map(traced: Trace) -> Text {
   drawn = traced.program.grid
   usage = survey(traced)
   ends = row_ends(usage, drawn)
+  remark_columns = remarks.first_columns(traced)
   var lines = "", unused_count = 0
   for row in 0..drawn.height() {
     invariant lines == lines_above(traced, row) and unused_count == unused_above(traced, row)
@@ -178,7 +164,7 @@ pub fn draw_map(traced: Trace) -> Text {
     // Each X is in the text, so the count can't overflow.
     invariant 0 <= unused_count <= lines.size
 
-    marks = row_marks(usage, traced.program, row, ends[row])
+    marks = row_marks(usage, drawn, row, ends[row], remark_columns[row])
     prove every column in 0..drawn.width {
       mark_for(traced, Cell { row, column })
         == if column < marks.size { marks[column] } else { ' ' }

@@ -1,5 +1,6 @@
 import ./grid
 import ./legend
+import ./pointer { Program }
 import ./samples { program_of }
 import ./tracing
 
@@ -51,6 +52,13 @@ test marks_with_remarks {
 test "a path is shown even where it runs through a remark" {
   expect marks_with_remarks(";1 #2@3") == ["....~."]
   expect marks_with_remarks("#;@1") == [".~."]
-  expect marks_with_remarks("\"a;b\"@1") == ["......"]
+  expect marks_with_remarks(";\"ab\"@1") == ["......"]
   expect marks_with_remarks("  v\n;1#2\n1;34\n  @") == ["...", "  .", "X ~", "  ."]
+}
+
+test "a symbol that's read inside quotes begins no remark, whichever way its text runs" {
+  expect marks_with_remarks("\"a;b\"@1") == ["......X"]
+  expect marks_with_remarks("\";;\"@1;2") == [".....X"]
+  expect marks_with_remarks("<1@\";\"") == [".X...."]
+  expect marks_with_remarks("v\n\"\n;1;2\n\"\n@") == [".", ".", ".X", ".", "."]
 }
