@@ -646,7 +646,11 @@ test "a start symbol in a remark still counts, and the map shows where it leads"
     expect run_with(["remarks ;", "$ start east", "@ stop"], "; is $5 x\n$@\n") == CommandResult {
       exit_code: 1,
       stdout: expected,
-      stderr: "untangle: 1:7: the legend doesn't define 5\n",
+      stderr: """
+        untangle: 1:7: the legend doesn't define 5
+        untangle: 1:6: a path runs into a remark
+
+        """,
     }
   })
 }
@@ -693,5 +697,61 @@ test "so it is where a path crosses it outside quotes, but not in a text that's 
 
       """
     expect run_with(lines, "\"a;b\"v 9\n  ^  <\n\"c;d\" 9\n") == CommandResult { stdout: expected }
+  })
+}
+
+test "a path that takes a remark's prose for code gets a warning" with scenarios {
+  with_tool(() => {
+    expected = """
+      1:1 →  push 1
+      2:6 ↓  swap
+      3:6 ↓  print number
+      4:6 ↓  stop
+
+      Map: 0 unused symbols  (X unused, . used, ~ only skipped)
+        1234567890
+      1 ......       1    v
+      2      .       ; it swaps
+      3      .            .
+      4      .            @
+
+      """
+    expect run_with([legend.default_text, "remarks ;"], "1    v\n; it swaps\n     .\n     @\n")
+      == CommandResult { stdout: expected, stderr: "untangle: 2:6: a path runs into a remark\n" }
+  })
+}
+
+test "so does one that begins in a remark" with scenarios {
+  with_tool(() => {
+    lines: List<Str> = ["remarks ;", "edges stop", "$ start east", "a do wave", "@ stop"]
+    expected = """
+      1:14 →  stop: off the edge
+
+      Map: 3 unused symbols  (X unused, . used, ~ only skipped)
+        1234567890123
+      1             .   ; paid in US$
+      2 XXX             $a@
+
+      """
+    expect run_with(lines, "; paid in US$\n$a@\n")
+      == CommandResult { stdout: expected, stderr: "untangle: 1:13: a path runs into a remark\n" }
+  })
+}
+
+test "a remark gets one warning, which isn't for its own symbol or a blank" with scenarios {
+  with_tool(() => {
+    expected = """
+      1:1 →  wave
+      1:2 →  emit
+      1:4 →  wave
+      1:5 →  stop
+
+      Map: 0 unused symbols  (X unused, . used, ~ only skipped)
+        123456789
+      1 .....       a; a@ aaa
+
+      """
+    expect run_with(["remarks ;", "; do emit", "a do wave", "@ stop"], "a; a@ aaa\n")
+      == CommandResult { stdout: expected, stderr: "untangle: 1:4: a path runs into a remark\n" }
   })
 }
