@@ -215,6 +215,23 @@ fn Model.remark_columns(self) -> List<Int?> {
   rows.map(row => row.find_where(symbol => @remark == symbol))
 }
 
+// The first place in each remark's prose that the pointer lands on, as a row and a column.
+pub fn Model.prose_landed_on(self) -> List<(Int, Int)> {
+  landed = Set.of(@reachable().map(at => (at.y, at.x)))
+  var places = List<(Int, Int)>()
+  for y, column in @remark_columns() {
+    first = column else continue
+    for x in first + 1..@rows[y].size {
+      if landed.has((y, x)) and not blanks.has(@rows[y][x]) {
+        places.push((y, x))
+        break
+      }
+    }
+  }
+
+  places
+}
+
 // The rows of marks that a map should have.
 pub fn Model.marks(self) -> List<List<Char>> {
   var marks = @rows.map(row => row.map(symbol => if blanks.has(symbol) { Char(' ') } else { 'X' }))

@@ -18,7 +18,7 @@ fn check(drawing: Str, legend_text: Str = model.legend_text) {
   check_steps(expected, printed)
   check_paths(expected, printed)
   check_map(expected, actual.map)
-  expect actual.warnings == expected_warnings(expected)
+  expect actual.warnings == expected_symbol_warnings(expected) + expected_remark_warnings(expected)
 }
 
 // Each reachable step that does something is listed once, and nothing else is.
@@ -79,7 +79,7 @@ fn check_map(expected: Model, map: Str) {
   ) == marks
 }
 
-fn expected_warnings(expected: Model) -> List<Text> {
+fn expected_symbol_warnings(expected: Model) -> List<Text> {
   undefined = expected.reachable().keys().filter(at => expected.definition(at).is_empty())
   cells = Set.of(undefined.map(at => (at.y, at.x))).keys().sorted()
   cells.map(((y, x)) => {
@@ -89,6 +89,10 @@ fn expected_warnings(expected: Model) -> List<Text> {
     ending: Text = if expected.has_lines_for(symbol) { " heading {headings}" } else { "" }
     "{y + 1}:{x + 1}: the legend doesn't define {model.name_of(symbol)}{ending}"
   })
+}
+
+fn expected_remark_warnings(expected: Model) -> List<Text> {
+  expected.prose_landed_on().map(((y, x)) => "{y + 1}:{x + 1}: a path runs into a remark")
 }
 
 // A reader can only rely on the characters of a warning that are plain to see.
@@ -307,7 +311,7 @@ test "so is one that's full of texts and remarks" (seed: u32) {
   }
 }
 
-test "a line for remarks changes nothing but some of the map's Xs, and its count" (seed: u32) {
+test "a line for remarks only blanks some of the map's Xs, and adds its own warnings" (seed: u32) {
   var rng = random.new(seed)
   symbols = "ab>/\"é→(\{}".char_list()
   var lines = random_legend(edit rng, symbols).lines().map(line => "{line}")
@@ -316,7 +320,8 @@ test "a line for remarks changes nothing but some of the map's Xs, and its count
   before = translation_of(drawing, lines.join("\n"))
   lines.insert(rng.between(0, lines.size), "remarks {pick(edit rng, [";", "a", "/", "\"", "é"])}")
   after = translation_of(drawing, lines.join("\n"))
-  expect after.listing == before.listing and after.warnings == before.warnings
+  added = expected_remark_warnings(model.of(drawing, lines.join("\n")))
+  expect after.listing == before.listing and after.warnings == before.warnings + added
 
   // No symbol of the drawing is an X, so all but the one in the first line are marks.
   expect after.map.starts_with("Map: {after.map.count("X") - 1} unused")
