@@ -131,9 +131,18 @@ Where any path reads the symbol inside quotes, it's only text, even if another p
 outside quotes. The row's remark then begins at its first other such symbol, if it has one. **In a
 text that's never reached, the symbol still begins a remark**, which hides any dead code after it.
 
-**A remark is still part of the grid**, so the line never changes the listing, the warnings or the
-exit code. The pointer can run into a remark, or begin on a start symbol that's in one. The cells
-that it lands on or jumps over are then marked `.` or `~`, as they are anywhere else.
+**A remark is still part of the grid**, so the line never changes the listing, the warnings about
+undefined symbols, or the exit code of a run whose output is all written. The pointer can run into a
+remark, or begin on a start symbol that's in one. The cells that it lands on or jumps over are then
+marked `.` or `~`, as they are anywhere else.
+
+If a path lands on a symbol in a remark, inside quotes or not, or begins on one, you get a warning:
+
+    untangle: 2:6: a path runs into a remark
+
+Blanks, cells that are only jumped over, and the symbol that begins the remark don't count. A remark
+gets one warning at most, for its leftmost such cell. These come in order of row, after all the
+warnings about undefined symbols.
 
 ## Reading the listing
 

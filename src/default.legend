@@ -27,8 +27,8 @@
 //   remarks ;                 a remark runs from a row's first ; to the end of that row
 //
 // A remark is left blank on the map, and isn't counted as unused. It's still part of the grid, so a
-// path that runs into one is listed and marked as usual, and the symbol may have lines of its own.
-// A ; that a path reads inside quotes begins no remark, though one in an unreached text does.
+// path that runs into its prose is listed and marked as usual, with a warning. The symbol may have
+// lines of its own. It begins no remark where a path reads it inside quotes.
 
 >  go east
 <  go west

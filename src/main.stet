@@ -69,7 +69,7 @@ fn run(options: Options) -> u8 {
 
   claim if succeeds and not options.show_legend {
     last translate returned translated
-      and result == if translated.warnings.is_empty() { 0 } else { 1 }
+      and result == if translated.reaches_undefined { 1 } else { 0 }
   }
 
   // The warnings are reported in order, and nothing else is.
@@ -93,7 +93,7 @@ fn run(options: Options) -> u8 {
   }
 
   for warning in translated.warnings { complain(warning) }
-  if translated.warnings.is_empty() { 0 } else { exit_undefined_symbol }
+  if translated.reaches_undefined { exit_undefined_symbol } else { 0 }
 }
 
 fn report_lost_output(e: io.Error) -> u8 {

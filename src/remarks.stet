@@ -1,5 +1,5 @@
-// Finds the remarks, and proves that they change no path and only hide their own Xs.
-import ./grid { Cell }
+// Finds the remarks and where paths run into them, and proves that remarks change no path.
+import ./grid { Cell, is_blank }
 import ./pointer { Program, Step }
 import ./tracing { Trace }
 import ./usage
@@ -20,6 +20,25 @@ pub spec fn is_in_remark(traced: Trace, cell: Cell) -> Bool {
   traced.program.grid.has(cell) and any first: Cell {
     first.row == cell.row and first.column <= cell.column and can_begin_remark(traced, first)
   }
+}
+
+// A path lands here on a remark's prose, which is all but its blanks and the symbol that begins it.
+spec fn is_landing(traced: Trace, cell: Cell) -> Bool {
+  traced.program.grid.has(cell)
+    and is_in_remark(traced, Cell { ..cell, column: cell.column - 1 })
+    and not is_blank(traced.program.grid.symbol_at(cell))
+    and any step in traced.steps { step.cell == cell }
+}
+
+// Each remark whose prose a path lands on has just its leftmost such cell there, in order of row.
+pub spec fn are_first_landings(traced: Trace, cells: [Cell]) -> Bool {
+  (every i in 1..cells.size { cells[i - 1].row < cells[i].row })
+    and (every cell in cells { is_landing(traced, cell) })
+    and every cell: Cell {
+      if is_landing(traced, cell) {
+        any first in cells { first.row == cell.row and first.column <= cell.column }
+      }
+    }
 }
 
 // The column where each row's remark begins, or the grid's width if it has none.
@@ -56,12 +75,29 @@ fn quoted_remark_symbols(traced: Trace) -> Set<Cell> {
   cells
 }
 
+pub fn first_landings(traced: Trace) -> List<Cell> {
+  claim are_first_landings(traced, result)
+
+  drawn = traced.program.grid
+  remark_columns = first_columns(traced)
+  var leftmost = List<Cell?>.filled(drawn.height(), none)
+  for step in traced.steps {
+    cell = step.cell
+    if not drawn.has(cell) or cell.column <= remark_columns[cell.row] { continue }
+    if is_blank(drawn.symbol_at(cell)) { continue }
+    if leftmost[cell.row] is some(found) and found.column <= cell.column { continue }
+    leftmost[cell.row] = cell
+  }
+
+  leftmost.filter_map(cell => cell)
+}
+
 pub spec fn differ_only_in_remarks(a: Program, b: Program) -> Bool {
   identical(a.grid, b.grid) and identical(a.legend.without_remarks(), b.legend.without_remarks())
 }
 
 // The same steps are reached, and they mean the same and lead the same ways. The exit code, and
-// which cells get a warning, follow from those.
+// the warnings about undefined symbols, follow from those.
 pub proof fn remarks_change_no_path(a: Trace, b: Trace) {
   require differ_only_in_remarks(a.program, b.program)
   claim a.steps[0] == b.steps[0]

@@ -7,10 +7,11 @@ import ./grid { Cell }
 import ./listing
 import ./moves { Direction }
 import ./pointer { Program, Step }
+import ./remarks
 import ./tracing { Trace }
 import ./usage
 
-pub data Translation { listing: Text, map: Text, warnings: List<Text> }
+pub data Translation { listing: Text, map: Text, warnings: List<Text>, reaches_undefined: Bool }
 
 pub fn translate(take program: Program) -> Translation {
   // This holds even if the drawn program would loop forever.
@@ -40,14 +41,16 @@ pub fn translate(take program: Program) -> Translation {
   }
 
   claim usage.is_map_of(tracing.follow(old program), result.map)
-  claim result.warnings.is_empty() != reaches_undefined(tracing.follow(old program))
+  claim result.reaches_undefined == reaches_undefined(tracing.follow(old program))
   claim are_warnings_of(tracing.follow(old program), result.warnings)
 
   traced = tracing.follow(program)
+  undefined = undefined_symbols(traced)
   Translation {
     listing: listing.write(choices.add_tests(traced, flow.of_trace(traced))),
     map: usage.draw_map(traced),
-    warnings: undefined_symbols(traced),
+    warnings: undefined + remarks_run_into(traced),
+    reaches_undefined: not undefined.is_empty(),
   }
 }
 
@@ -55,8 +58,24 @@ spec fn reaches_undefined(traced: Trace) -> Bool {
   any step in traced.steps { traced.program.meaning_at(step) is :undefined }
 }
 
-// There's one for each reached cell whose symbol is undefined, in order of row and then column.
+// Those about undefined symbols come first, and the rest are about remarks.
 spec fn are_warnings_of(traced: Trace, warnings: [Text]) -> Bool {
+  any count in 0..=warnings.size {
+    are_symbol_warnings_of(traced, warnings[..count])
+      and are_remark_warnings_of(traced, warnings[count..])
+  }
+}
+
+spec fn are_remark_warnings_of(traced: Trace, warnings: [Text]) -> Bool {
+  any cells: List<Cell> {
+    remarks.are_first_landings(traced, cells)
+      and warnings.size == cells.size
+      and every i, cell in cells { warnings[i] == remark_warning_at(cell) }
+  }
+}
+
+// There's one for each reached cell whose symbol is undefined, in order of row and then column.
+spec fn are_symbol_warnings_of(traced: Trace, warnings: [Text]) -> Bool {
   any cells: List<Cell> {
     are_undefined_cells(traced, cells) and warnings.size == cells.size and every i, cell in cells {
       traced.program.grid.has(cell) and warnings[i] == warning_at(traced, cell)
@@ -78,7 +97,7 @@ spec fn are_undefined_cells(traced: Trace, cells: [Cell]) -> Bool {
 // One warning for each cell, however many directions it's reached from.
 fn undefined_symbols(traced: Trace) -> List<Text> {
   claim result.is_empty() != reaches_undefined(traced)
-  claim are_warnings_of(traced, result)
+  claim are_symbol_warnings_of(traced, result)
   claim never panics
 
   var cells = Set<Cell>()
@@ -125,6 +144,14 @@ fn undefined_headings(traced: Trace, cell: Cell) -> List<Direction> {
     traced.has(step) and traced.program.meaning_at(step) is :undefined
   })
 }
+
+fn remarks_run_into(traced: Trace) -> List<Text> {
+  claim are_remark_warnings_of(traced, result)
+
+  remarks.first_landings(traced).map(cell => remark_warning_at(cell))
+}
+
+fn remark_warning_at(cell: Cell) -> Text { "{cell}: a path runs into a remark" }
 
 // Outside ASCII, a symbol may be invisible or look like another.
 fn name_of(symbol: Char) -> Text {

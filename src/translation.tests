@@ -18,6 +18,7 @@ fn check(drawing: Str, legend_text: Str = model.legend_text) {
   check_steps(expected, printed)
   check_paths(expected, printed)
   check_map(expected, actual.map)
+  expect actual.reaches_undefined == not expected_symbol_warnings(expected).is_empty()
   expect actual.warnings == expected_symbol_warnings(expected) + expected_remark_warnings(expected)
 }
 
@@ -322,11 +323,29 @@ test "a line for remarks only blanks some of the map's Xs, and adds its own warn
   after = translation_of(drawing, lines.join("\n"))
   added = expected_remark_warnings(model.of(drawing, lines.join("\n")))
   expect after.listing == before.listing and after.warnings == before.warnings + added
+  expect after.reaches_undefined == before.reaches_undefined
 
   // No symbol of the drawing is an X, so all but the one in the first line are marks.
   expect after.map.starts_with("Map: {after.map.count("X") - 1} unused")
   expect plain_lines(after.map.replace("X", " "))[1..]
     == plain_lines(before.map.replace("X", " "))[1..]
+}
+
+fn cells_warned_of(drawing: Str) -> List<Text> {
+  legend_text = "{model.legend_text}\n; go ahead\nremarks ;\nedges stop"
+  translation_of(drawing, legend_text).warnings.map(warning => "{warning.cut_text(": ").0}")
+}
+
+test cells_warned_of {
+  "; \u{a0}"          => []
+  "v\n\\ v\n  #\n; a" => []
+  ";;"                => ["1:2"]
+  "'a;a'"             => []
+  ";'a'"              => ["1:2"]
+  " v\n '\n;a\n '"    => ["3:2"]
+  "   v\n;aa<"        => ["2:2"]
+  "v;a\n>;^"          => ["1:3", "2:3"]
+  "v\n\\;av\n ;x/"    => ["3:3", "2:3", "3:3"]
 }
 
 test "the pointer begins as if it had arrived on the start symbol" {

@@ -89,7 +89,16 @@ seq 50000 | sed "s/.*/untangle: 2:&: the legend doesn't define é (U+00E9) headi
 printf 'remarks ;\nv go south\n; go ahead\nx go ahead\n' > remarks.legend
 for first in v x; do
   { printf '%s;' "$first"; repeat x 1000000; echo; repeat ' x;x;\n' 300000; } > sparse.grid
-  timeout 30 "$PROGRAM" sparse.grid --legend remarks.legend > out
+  timeout 30 "$PROGRAM" sparse.grid --legend remarks.legend > out 2> "$first.err"
   expect_lines 1 'Map: 300,000 unused'
   expect_lines 300001 X  # The map's first line has one too.
 done
+
+[ ! -s v.err ]
+echo 'untangle: 1:3: a path runs into a remark' | cmp - x.err
+
+# The pointer goes up through a remark on each of many rows, and each gets its warning, in order.
+printf 'remarks ;\nedges stop\nS start north\nx go ahead\n' > remarks.legend
+{ repeat ';x\n' 300000; echo ' S'; } > sparse.grid
+timeout 30 "$PROGRAM" sparse.grid --legend remarks.legend > out 2> err
+seq 300000 | sed 's/.*/untangle: &:2: a path runs into a remark/' | cmp - err
