@@ -755,3 +755,27 @@ test "a remark gets one warning, which isn't for its own symbol or a blank" with
       == CommandResult { stdout: expected, stderr: "untangle: 1:4: a path runs into a remark\n" }
   })
 }
+
+test "a private-use character is a symbol like any other" with scenarios {
+  with_tool(() => {
+    (wave, text, unknown) = ("\u{10fe80}", "\u{10feff}", "\u{10fea0}")
+    expected = """
+      1:1 →  wave
+      1:2 →  push "{text}"
+      1:5 →  fail: undefined symbol {unknown}
+
+      Map: 0 unused symbols  (X unused, . used, ~ only skipped)
+        12345
+      1 .....   {wave}"{text}"{unknown}
+
+      """
+    expect run_command("", input: "\"{wave}\"@").stdout.lines().first_items(2)
+      == ["1:1 →  push \"{wave}\"", "1:4 →  stop"]
+    expect run_with(["{wave} do wave", "\" quote push"], "{wave}\"{text}\"{unknown}\n")
+      == CommandResult {
+        exit_code: 1,
+        stdout: expected,
+        stderr: "untangle: 1:5: the legend doesn't define {unknown} (U+10FEA0)\n",
+      }
+  })
+}
