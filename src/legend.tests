@@ -89,12 +89,20 @@ test "a symbol has one line for each heading" {
 
 test "the space separators are blanks, and no other character is" {
   empty = parse("")
-  every_char = List.filled_by(0x110000, code => Char.of(u32(code))).filter_map(symbol => symbol)
-  expect every_char.filter(symbol => empty.meaning_of(symbol, :east) != :undefined) == model.blanks
+  expect samples.every_char().filter(symbol => empty.meaning_of(symbol, :east) != :undefined)
+    == model.blanks
 }
 
 fn outcome_of(text: Str) -> (Legend?, BadLine?) {
   (parse(text) catch line { return (none, line) }, none)
+}
+
+test "any character that a grid can have can be given a meaning, and be in its words" {
+  for symbol in samples.every_char() {
+    if model.is_refused(symbol) or model.blanks.has(symbol) { continue }
+    found = parse("// Only here would a byte-order mark be ignored.\n{symbol} do {symbol}")
+    expect found.meaning_of(symbol, :east) == :action("{symbol}")
+  }
 }
 
 // Good lines and bad ones, with spaces and other white space before, between and after their words.

@@ -1,5 +1,6 @@
 // A slow, plain version of the grid language, written from README.md. It shares no code with the
 // program.
+import unicode
 
 // A legend with a symbol for each kind of meaning.
 pub const legend_text = """
@@ -30,6 +31,17 @@ pub const blanks: List<Char> = [
   ' ', '\u{a0}', '\u{1680}', '\u{2000}', '\u{2001}', '\u{2002}', '\u{2003}', '\u{2004}', '\u{2005}',
   '\u{2006}', '\u{2007}', '\u{2008}', '\u{2009}', '\u{200a}', '\u{202f}', '\u{205f}', '\u{3000}',
 ]
+
+// Unicode's Bidi_Control characters.
+const direction_marks: List<Char> = [
+  '\u{61c}', '\u{200e}', '\u{200f}', '\u{202a}', '\u{202b}', '\u{202c}', '\u{202d}', '\u{202e}',
+  '\u{2066}', '\u{2067}', '\u{2068}', '\u{2069}',
+]
+
+pub fn is_refused(symbol: Char) -> Bool {
+  direction_marks.has(symbol)
+    or unicode.category(symbol) is :control | :line_separator | :paragraph_separator
+}
 
 pub data Pointer { x: Int = 0, y: Int = 0, dx: Int = 1, dy: Int = 0, quote: Char? = none }
 

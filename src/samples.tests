@@ -11,6 +11,10 @@ pub fn program_of(drawing: Str) -> Program {
   Program { grid: grid.parse(drawing), legend: legend.parse(legend.default_text + "' quote say") }
 }
 
+pub fn every_char() -> List<Char> {
+  List.filled_by(0x110000, code => Char.of(u32(code))).filter_map(symbol => symbol)
+}
+
 // The text with a blank of any kind for each of its spaces.
 pub fn with_any_blanks(edit rng: random.Rng, text: Str) -> Text {
   var swapped = ""

@@ -107,7 +107,7 @@ fn symbol_read_from(warning: Str) -> Char? {
 
 fn check_warning_of(code: Int) {
   symbol = Char.of(u32(code)) else return
-  if symbol.is_unsafe_to_print() or model.blanks.has(symbol) { return }
+  if model.is_refused(symbol) or model.blanks.has(symbol) { return }
   warnings = translation_of(" {symbol}", "").warnings
   expect warnings.map(warning => symbol_read_from(warning)) == [some(symbol)]
   expect warnings == ["1:2: the legend doesn't define {model.name_of(symbol)}"]
