@@ -14,6 +14,16 @@ pub Cell is Shown {
 // Pasted text often has other spaces than the ordinary one, and they all mean the same.
 pub fn is_blank(symbol: Char) -> Bool { unicode.category(symbol) is :space_separator }
 
+// A terminal acts on these, and doesn't draw them. Char.is_unsafe_to_print won't do, since it has
+// some private-use characters too, which are good symbols.
+pub table is_control(symbol: Char) -> Bool {
+  '\u{0}'..='\u{1f}' or '\u{7f}'..='\u{9f}' => true
+  '\u{2028}' or '\u{2029}'                  => true           // line and paragraph separators
+  '\u{61c}' or '\u{200e}' or '\u{200f}'     => true           // marks that set the text's direction
+  '\u{202a}'..='\u{202e}' or '\u{2066}'..='\u{2069}' => true  // the same, for a stretch of text
+  else                                      => false
+}
+
 // Each row is kept as it was drawn, so it may be shorter than the width.
 pub type Grid { pub readonly rows: List<List<Char>>, pub readonly width: Size }
   where rows.size > 0, width > 0
@@ -35,7 +45,7 @@ pub fn parse(text: Str) -> Grid {
   // Text is refused just if it has no cells, or has a control character.
   claim fails
     == (text.lines().all(line => line.char_list().is_empty())
-      or text.lines().any(line => line.char_list().any(symbol => symbol.is_unsafe_to_print())))
+      or text.lines().any(line => line.char_list().any(symbol => is_control(symbol))))
 
   // Each line is a row, and the grid is exactly as wide as the longest.
   claim if succeeds {
@@ -47,7 +57,7 @@ pub fn parse(text: Str) -> Grid {
   var width: Size = 0
   for row, symbols in rows {
     // An editor would show the cells after a tab in other columns than they are in.
-    if symbols.find_where(symbol => symbol.is_unsafe_to_print()) is some(column) {
+    if symbols.find_where(symbol => is_control(symbol)) is some(column) {
       fail Problem.unprintable(Cell { row, column })
     }
 

@@ -99,7 +99,7 @@ fn Legend.add_line(edit self, line: Str) {
   words = line.words().list()
   first = words.first() else return
   if first.starts_with("//") { return }
-  if words.any(word => word.chars.any(c => c.is_unsafe_to_print())) { fail Mistake.unprintable }
+  if words.any(word => word.chars.any(c => grid.is_control(c))) { fail Mistake.unprintable }
 
   if first == "edges" { return @set_edges(words[1..]) }
   if first == "remarks" { return @set_remark_symbol(words[1..]) }

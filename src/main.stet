@@ -2,6 +2,7 @@
 import cli
 import io
 import system
+import unix { Stderr }
 import ./grid
 import ./legend
 import ./pointer { Program }
@@ -44,14 +45,19 @@ fn read_legend(file: cli.File?) -> legend.Legend {
   }
 }
 
-fn complain(message: Str) {
-  claim Log.line.calls.size == 1
+// A warning's symbol comes from the grid, so it's safe to print as it is. The log would take some
+// private-use characters for a file name's bad bytes, and escape them.
+fn warn(warning: Str) {
+  claim Stderr.write.calls.size == 1
+  claim before Stderr.write(bytes) { bytes == "untangle: {warning}\n" }
 
-  Log.line("untangle: {system.unquoted_line(message)}")
+  _ = Stderr.write("untangle: {warning}\n")
 }
 
 fn report(exit_code: u8, message: Str) -> u8 {
-  complain(message)
+  claim Log.line.calls.size == 1
+
+  Log.line("untangle: {system.unquoted_line(message)}")
   exit_code
 }
 
@@ -73,12 +79,12 @@ fn run(options: Options) -> u8 {
   }
 
   // The warnings are reported in order, and nothing else is.
-  claim before complain(message) {
-    last translate returned translated and translated.warnings.get(complain.calls.size) == message
+  claim before warn(message) {
+    last translate returned translated and translated.warnings.get(warn.calls.size) == message
   }
 
   // None is left out, even if the listing is lost.
-  claim if last translate returned translated { complain.calls.size == translated.warnings.size }
+  claim if last translate returned translated { warn.calls.size == translated.warnings.size }
 
   if options.show_legend {
     io.write_stdout(legend.default_text)
@@ -88,11 +94,11 @@ fn run(options: Options) -> u8 {
   program = Program { legend: read_legend(options.legend), grid: read_grid(options.grid) }
   translated = translate(program)
   io.write_stdout("{translated.listing}\n{translated.map}") catch e {
-    for warning in translated.warnings { complain(warning) }
+    for warning in translated.warnings { warn(warning) }
     fail e
   }
 
-  for warning in translated.warnings { complain(warning) }
+  for warning in translated.warnings { warn(warning) }
   if translated.reaches_undefined { exit_undefined_symbol } else { 0 }
 }
 
