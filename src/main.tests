@@ -24,7 +24,7 @@ test "a grid that can't be read is refused" with scenarios {
     expect run_command("missing") == refusal("missing: no such file or folder")
     expect run_command("binary.grid") == refusal("binary.grid: it isn't UTF-8 text")
     expect run_command("tab.grid")
-      == refusal("tab.grid: 2:2: a tab or a control character can't be in a grid")
+      == refusal("tab.grid: 2:2: a tab or a control character can't be in a grid (U+0009)")
     expect run_command("", input: "\n") == refusal("standard input: the grid has no cells")
   })
 }
@@ -777,5 +777,14 @@ test "a private-use character is a symbol like any other" with scenarios {
         stdout: expected,
         stderr: "untangle: 1:5: the legend doesn't define {unknown} (U+10FEA0)\n",
       }
+  })
+}
+
+test "a refusal names the character that can't be seen" with scenarios {
+  with_tool(() => {
+    expect run_with(["remarks ;", "1 do push 1", "@ stop"], "1@ ; hi\u{200f}\n")
+      == refusal("standard input: 1:8: a tab or a control character can't be in a grid (U+200F)")
+    expect run_with(["@ stop", "a do ring\u{7} twice\u{200e}"], "@\n")
+      == refusal("my.legend: line 2: a control character can't be in a legend (U+0007)")
   })
 }
