@@ -1,5 +1,7 @@
 // These tests run the real main on a simulated machine.
 import server/scenarios { CommandResult, run_command, start_command, write_file }
+import ./model
+import ./samples
 
 fn with_tool(scene: fn()) { scenarios.run(main, autostart: false, scene) }
 
@@ -786,5 +788,23 @@ test "a refusal names the character that can't be seen" with scenarios {
       == refusal("standard input: 1:8: a tab or a control character can't be in a grid (U+200F)")
     expect run_with(["@ stop", "a do ring\u{7} twice\u{200e}"], "@\n")
       == refusal("my.legend: line 2: a control character can't be in a legend (U+0007)")
+  })
+}
+
+// A legend's tabs and line endings aren't among the characters that this refusal is about.
+test "so does that of any such character, if it's the first of several" with scenarios {
+  with_tool(() => {
+    refused = samples.every_char().filter(symbol => model.is_refused(symbol) and symbol != '\n')
+    for symbol in refused {
+      ending = "({model.code_point_of(symbol)})"
+      expect run_command("", input: "@\né{symbol}\u{1b}\n\u{7}")
+        == refusal("standard input: 2:2: a tab or a control character can't be in a grid {ending}")
+
+      if symbol is '\t'..='\r' | '\u{85}' | '\u{2028}' | '\u{2029}' { continue }
+      for line in ["{symbol} do a\u{1b}", "\r\té\tdo\u{a0}a{symbol}\u{1b} \u{7}"] {
+        expect run_with(["// \u{7}", line, "\u{7}"], "@")
+          == refusal("my.legend: line 2: a control character can't be in a legend {ending}")
+      }
+    }
   })
 }

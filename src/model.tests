@@ -210,11 +210,14 @@ fn Model.quoted_after(self, opening: Pointer) -> Text {
 
 // What a warning should call a symbol.
 pub fn name_of(symbol: Char) -> Text {
-  if "{symbol}".size == 1 { return "{symbol}" }
+  if "{symbol}".size == 1 { "{symbol}" } else { "{symbol} ({code_point_of(symbol)})" }
+}
+
+pub fn code_point_of(symbol: Char) -> Text {
   digits = [0x100000, 0x10000, 0x1000, 0x100, 0x10, 1]
     .filter(place => place <= max(Int(symbol), 0x1000))
     .map(place => Char("0123456789ABCDEF"[Int(symbol) / place % 16]))
-  "{symbol} (U+{Text.from_chars(digits)})"
+  "U+{Text.from_chars(digits)}"
 }
 
 // The column where each row's remark begins, if it has one.
