@@ -32,6 +32,7 @@
 ## Other rules
 - A cell is one Unicode code point, however wide a terminal draws it. A byte-order mark is ignored,
   and lines may end in CR LF. Any other line ending is refused, even in a legend's comment.
+- A legend's tabs separate its words, so its refusal for a control character never names one.
 - A grid with no cells is refused. Empty lines count as rows, even at the end.
 - In quoted text, and in the grid that's shown beside the map, a blank is printed as it was drawn.
 - A blank can't be given a meaning. A symbol has at most one plain line, which may be a `start`, and

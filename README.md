@@ -47,6 +47,10 @@ cell is reached and undefined:
 
     untangle: 2:3: the legend doesn't define - heading north or south
 
+If a control character gets a grid or a legend refused, the message ends with its code point:
+
+    untangle: my.grid: 1:8: a tab or a control character can't be in a grid (U+200F)
+
 ## The language
 
 A grid is UTF-8 text, with one character to a cell and no tabs. Short rows are filled with blanks,

@@ -24,17 +24,20 @@ pub table is_control(symbol: Char) -> Bool {
   else                                      => false
 }
 
+pub fn code_point(symbol: Char) -> Text { "U+{Int(symbol).hex(4).upper_ascii()}" }
+
 // Each row is kept as it was drawn, so it may be shorter than the width.
 pub type Grid { pub readonly rows: List<List<Char>>, pub readonly width: Size }
   where rows.size > 0, width > 0
   claim every row in @rows { row.size <= @width }
 
-pub type Problem = empty | unprintable(Cell)
+pub type Problem = empty | unprintable(Cell, Char)
 
 pub fn Problem.message(self) -> Text {
   match self {
     :empty => "the grid has no cells"
-    :unprintable(cell) => "{cell}: a tab or a control character can't be in a grid"
+    :unprintable(cell, symbol) =>
+      "{cell}: a tab or a control character can't be in a grid ({code_point(symbol)})"
   }
 }
 
@@ -58,7 +61,7 @@ pub fn parse(text: Str) -> Grid {
   for row, symbols in rows {
     // An editor would show the cells after a tab in other columns than they are in.
     if symbols.find_where(symbol => is_control(symbol)) is some(column) {
-      fail Problem.unprintable(Cell { row, column })
+      fail Problem.unprintable(Cell { row, column }, symbols[column])
     }
 
     width = max(width, symbols.size)

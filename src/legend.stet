@@ -49,7 +49,15 @@ pub table Mistake   | message: Str {
   extra_words       | "expected the end of the line"
 }
 
-pub data BadLine { number: Int, mistake: Mistake }
+// `control` is the character that makes a line unprintable.
+pub data BadLine { number: Int, mistake: Mistake, control: Char? = none }
+
+data ControlCharacter { symbol: Char }
+
+pub fn BadLine.message(self) -> Text {
+  ending: Text = if @control is some(symbol) { " ({grid.code_point(symbol)})" } else { "" }
+  "line {@number}: {@mistake.message}{ending}"
+}
 
 pub fn Legend.meaning_of(self, symbol: Char, heading: Direction) -> Meaning {
   if grid.is_blank(symbol) { return :go(:ahead) }
@@ -80,8 +88,16 @@ pub fn parse(text: Str) -> Legend {
 
   var legend = Legend {}
   for index, line in text.lines() {
-    legend.add_line(with_plain_spaces(line)) catch mistake {
-      fail BadLine { number: index + 1, mistake }
+    number = index + 1
+    legend.add_line(with_plain_spaces(line)) catch failure {
+      match failure {
+        Mistake(mistake) => fail BadLine { number, mistake }
+        ControlCharacter(found) => fail BadLine {
+          number,
+          mistake: :unprintable,
+          control: found.symbol,
+        }
+      }
     }
   }
 
@@ -99,7 +115,11 @@ fn Legend.add_line(edit self, line: Str) {
   words = line.words().list()
   first = words.first() else return
   if first.starts_with("//") { return }
-  if words.any(word => word.chars.any(c => grid.is_control(c))) { fail Mistake.unprintable }
+  for word in words {
+    for symbol in word.chars {
+      if grid.is_control(symbol) { fail ControlCharacter { symbol } }
+    }
+  }
 
   if first == "edges" { return @set_edges(words[1..]) }
   if first == "remarks" { return @set_remark_symbol(words[1..]) }

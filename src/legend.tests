@@ -49,6 +49,7 @@ test "a start is a symbol's plain line, and crossing it does nothing" {
   expect parse("a start north\n{each("a stop", "a start north")}") fails BadLine {
     number: 2,
     mistake: :repeated,
+    control: none,
   }
 }
 
@@ -58,6 +59,7 @@ test "the edges wrap unless a line says that they stop, and there's one such lin
   expect parse("edges {each("stop", "wrap")}\n@ stop\nedges {each("stop", "wrap")}") fails BadLine {
     number: 3,
     mistake: :repeated_edges,
+    control: none,
   }
 }
 
@@ -78,13 +80,14 @@ test "there's one line for remarks at most" {
   expect parse("remarks ;\n@ stop\nremarks {each(";", "%")}") fails BadLine {
     number: 3,
     mistake: :repeated_remarks,
+    control: none,
   }
 }
 
 test "a symbol has one line for each heading" {
   expect parse(
     "a heading east stop\nb heading east stop\na stop\na heading east stop"
-  ) fails BadLine { number: 4, mistake: :repeated_heading }
+  ) fails BadLine { number: 4, mistake: :repeated_heading, control: none }
 }
 
 test "the space separators are blanks, and no other character is" {
@@ -201,7 +204,8 @@ test "a mistake is reported with its line" {
   ]
 
   for (line, mistake) in cases {
-    expect parse("@ stop\n\n{line}\n") fails BadLine { number: 3, mistake }
+    control: Char? = if mistake is :unprintable { '\u{1b}' } else { none }
+    expect parse("@ stop\n\n{line}\n") fails BadLine { number: 3, mistake, control }
   }
 }
 

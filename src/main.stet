@@ -40,9 +40,7 @@ fn read_grid(file: cli.FileOrDash?) -> grid.Grid {
 fn read_legend(file: cli.File?) -> legend.Legend {
   name = file?.text() else "the built-in legend"
   text: Text = if file is some(named) { read_text(named.path(), name) } else { legend.default_text }
-  legend.parse(text) catch line {
-    fail BadInput { message: "{name}: line {line.number}: {line.mistake.message}" }
-  }
+  legend.parse(text) catch line { fail BadInput { message: "{name}: {line.message()}" } }
 }
 
 // A warning's symbol comes from the grid, so it's safe to print as it is. The log would take some

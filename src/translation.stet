@@ -3,7 +3,7 @@ import graph
 import ./assumption
 import ./choices
 import ./flow
-import ./grid { Cell }
+import ./grid { Cell, code_point }
 import ./listing
 import ./moves { Direction }
 import ./pointer { Program, Step }
@@ -155,5 +155,5 @@ fn remark_warning_at(cell: Cell) -> Text { "{cell}: a path runs into a remark" }
 
 // Outside ASCII, a symbol may be invisible or look like another.
 fn name_of(symbol: Char) -> Text {
-  if symbol <= '\u{7f}' { "{symbol}" } else { "{symbol} (U+{Int(symbol).hex(4).upper_ascii()})" }
+  if symbol <= '\u{7f}' { "{symbol}" } else { "{symbol} ({code_point(symbol)})" }
 }
