@@ -45,3 +45,25 @@ if [ -w /dev/full ]; then
     expect_text err 'the output is incomplete'
   done
 fi
+
+# Standard error is full. The listing and the map are printed as usual.
+expect_exit_without_stderr() {
+  expected_code=$1
+  shift
+  "$PROGRAM" "$@" > usual 2> err || true
+  code=0
+  "$PROGRAM" "$@" > out 2> /dev/full || code=$?
+  [ "$code" = "$expected_code" ] || { echo "$*: expected $expected_code, but got $code"; exit 1; }
+  cmp usual out
+}
+
+if [ -w /dev/full ]; then
+  printf 'remarks ;\n; go ahead\n@ stop\n' > remarks.legend
+  echo ';@' > remark.grid
+  printf '\t' > tab.grid
+  expect_exit_without_stderr 3 typo.grid
+  expect_exit_without_stderr 3 remark.grid --legend remarks.legend
+  expect_exit_without_stderr 2 tab.grid
+  expect_exit_without_stderr 2 --unknown
+  expect_exit_without_stderr 0 one.grid
+fi
