@@ -71,9 +71,11 @@ fn run(options: Options) -> u8 {
     last translate returned translated and io.printed() == "{translated.listing}\n{translated.map}"
   }
 
+  // The exit code is 3 just if a warning was lost, whichever that was.
   claim if succeeds and not options.show_legend {
+    is_lost = any Stderr.write(_) returned outcome { outcome is not :done }
     last translate returned translated
-      and result == if translated.reaches_undefined { 1 } else { 0 }
+      and result == if is_lost { 3 } else if translated.reaches_undefined { 1 } else { 0 }
   }
 
   // The warnings are reported in order, and nothing else is.
