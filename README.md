@@ -35,7 +35,8 @@ The first of those prints:
     4   ...........                  ^         <
 
 The exit code is 0 if all is well, 1 if a path reaches a symbol that the legend lacks (the listing
-is still printed), 2 if the input or an option is wrong, and 3 if output was lost.
+is still printed), 2 if the input or an option is wrong, and 3 if output was lost. That includes any
+warning that can't be written, though the listing and the map are still printed.
 
 Each reached cell whose symbol the legend lacks gets one warning on standard error, in order of row
 and then column. A symbol outside ASCII is followed by its code point:

@@ -43,13 +43,13 @@ fn read_legend(file: cli.File?) -> legend.Legend {
   legend.parse(text) catch line { fail BadInput { message: "{name}: {line.message()}" } }
 }
 
-// A warning's symbol comes from the grid, so it's safe to print as it is. The log would take some
-// private-use characters for a file name's bad bytes, and escape them.
-fn warn(warning: Str) {
+// Returns false if the warning was lost. The log wouldn't say so, and it would escape some
+// private-use characters as a file name's bad bytes. A grid's symbols need no escaping.
+fn warn(warning: Str) -> Bool {
   claim Stderr.write.calls.size == 1
   claim before Stderr.write(bytes) { bytes == "untangle: {warning}\n" }
 
-  _ = Stderr.write("untangle: {warning}\n")
+  Stderr.write("untangle: {warning}\n") is :done
 }
 
 fn report(exit_code: u8, message: Str) -> u8 {
@@ -94,11 +94,16 @@ fn run(options: Options) -> u8 {
   program = Program { legend: read_legend(options.legend), grid: read_grid(options.grid) }
   translated = translate(program)
   io.write_stdout("{translated.listing}\n{translated.map}") catch e {
-    for warning in translated.warnings { warn(warning) }
+    for warning in translated.warnings { _ = warn(warning) }
     fail e
   }
 
-  for warning in translated.warnings { warn(warning) }
+  var are_all_written = true
+  for warning in translated.warnings {
+    if not warn(warning) { are_all_written = false }
+  }
+
+  if not are_all_written { return exit_lost_output }
   if translated.reaches_undefined { exit_undefined_symbol } else { 0 }
 }
 
