@@ -100,6 +100,8 @@ fn run(options: Options) -> u8 {
 
   var are_all_written = true
   for warning in translated.warnings {
+    invariant are_all_written == every Stderr.write(_) returned outcome { outcome is :done }
+
     if not warn(warning) { are_all_written = false }
   }
 

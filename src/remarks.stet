@@ -4,15 +4,17 @@ import ./pointer { Program, Step }
 import ./tracing { Trace }
 import ./usage
 
+fn has_remark_symbol(program: Program, cell: Cell) -> Bool {
+  program.grid.has(cell) and program.legend.is_remark_symbol(program.grid.symbol_at(cell))
+}
+
 spec fn is_read_in_quotes(traced: Trace, cell: Cell) -> Bool {
   any step in traced.steps { step.cell == cell and step.quote is not none }
 }
 
 // A symbol inside quotes is only text, even if another path crosses it outside them.
-pub spec fn can_begin_remark(traced: Trace, cell: Cell) -> Bool {
-  traced.program.grid.has(cell)
-    and traced.program.legend.is_remark_symbol(traced.program.grid.symbol_at(cell))
-    and not is_read_in_quotes(traced, cell)
+spec fn can_begin_remark(traced: Trace, cell: Cell) -> Bool {
+  has_remark_symbol(traced.program, cell) and not is_read_in_quotes(traced, cell)
 }
 
 // A remark runs from a row's first symbol that can begin one, itself included, to the row's end.
@@ -51,25 +53,41 @@ pub fn first_columns(traced: Trace) -> List<Size> {
   }
 
   quoted = quoted_remark_symbols(traced)
-  var columns = List<Size>.filled(traced.program.grid.height(), traced.program.grid.width)
-  for row, symbols in traced.program.grid.rows {
-    for column, symbol in symbols {
-      if traced.program.legend.is_remark_symbol(symbol) and not quoted.has(Cell { row, column }) {
-        columns[row] = column
-        break
-      }
+  List.filled_by(traced.program.grid.height(), row => first_column(traced, quoted, row))
+}
+
+fn first_column(traced: Trace, quoted: Set<Cell>, row: Size) -> Size {
+  require row < traced.program.grid.height()
+  proved require are_quoted_remark_symbols(traced, quoted)
+  claim result == traced.program.grid.width
+    or can_begin_remark(traced, Cell { row, column: result })
+  claim every cell: Cell {
+    if cell.row == row and can_begin_remark(traced, cell) { result <= cell.column }
+  }
+
+  for column, symbol in traced.program.grid.rows[row] {
+    if traced.program.legend.is_remark_symbol(symbol) and not quoted.has(Cell { row, column }) {
+      return column
     }
   }
 
-  columns
+  traced.program.grid.width
+}
+
+spec fn are_quoted_remark_symbols(traced: Trace, cells: Set<Cell>) -> Bool {
+  every cell: Cell {
+    cells.has(cell) == (has_remark_symbol(traced.program, cell) and is_read_in_quotes(traced, cell))
+  }
 }
 
 fn quoted_remark_symbols(traced: Trace) -> Set<Cell> {
+  claim are_quoted_remark_symbols(traced, result)
+
   var cells = Set<Cell>()
   for step in traced.steps {
-    if step.quote is none { continue }
-    symbol = traced.program.grid.symbol_at(step.cell)
-    if traced.program.legend.is_remark_symbol(symbol) { cells.add(step.cell) }
+    if step.quote is not none and has_remark_symbol(traced.program, step.cell) {
+      cells.add(step.cell)
+    }
   }
 
   cells
@@ -81,7 +99,18 @@ pub fn first_landings(traced: Trace) -> List<Cell> {
   drawn = traced.program.grid
   remark_columns = first_columns(traced)
   var leftmost = List<Cell?>.filled(drawn.height(), none)
-  for step in traced.steps {
+  for done, step in traced.steps {
+    invariant leftmost.size == drawn.height()
+    invariant every row, found in leftmost {
+      if found is some(first) { first.row == row and is_landing(traced, first) }
+    }
+
+    invariant every earlier in traced.steps[..done] {
+      if is_landing(traced, earlier.cell) {
+        leftmost[earlier.cell.row] is some(first) and first.column <= earlier.cell.column
+      }
+    }
+
     cell = step.cell
     if not drawn.has(cell) or cell.column <= remark_columns[cell.row] { continue }
     if is_blank(drawn.symbol_at(cell)) { continue }
