@@ -121,6 +121,26 @@ pub fn first_landings(traced: Trace) -> List<Cell> {
   leftmost.filter_map(cell => cell)
 }
 
+// A symbol that a path reads inside quotes is only in a remark if one began before it.
+pub proof fn quoted_symbol_begins_no_remark(traced: Trace, step: Step) {
+  require traced.steps.has(step), step.quote is not none
+  claim is_in_remark(traced, step.cell)
+    == is_in_remark(traced, Cell { ..step.cell, column: step.cell.column - 1 })
+}
+
+// However the tests and choices come out, no word of a remark is taken for code without a warning.
+pub proof fn no_prose_is_obeyed_silently(traced: Trace, path: [Step], warned: [Cell]) {
+  require tracing.is_path(traced.program, path), are_first_landings(traced, warned)
+  claim every step in path {
+    if is_in_remark(traced, step.cell) and not has_remark_symbol(traced.program, step.cell) {
+      traced.program.meaning_at(step) is :go(:ahead)
+        or any cell in warned { cell.row == step.cell.row }
+    }
+  }
+
+  tracing.has_every_path(traced, path)
+}
+
 pub spec fn differ_only_in_remarks(a: Program, b: Program) -> Bool {
   identical(a.grid, b.grid) and identical(a.legend.without_remarks(), b.legend.without_remarks())
 }
