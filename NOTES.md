@@ -1,9 +1,7 @@
 # Notes
 
 ## Open questions
-- What should the map show where a path runs through a remark? The ticket leaves a remark blank, but
-  a blank on the map says that no path touches the cell, and rules 2 and 9 forbid that. So such a
-  cell keeps its `.` or `~`, and only the rest of the remark is blank.
+None.
 
 ## Rules that must always hold
 1. The listing does what my grid does: the same actions in the same order, whichever way each test
@@ -31,9 +29,12 @@
 
 ## Other rules
 - A cell is one Unicode code point, however wide a terminal draws it. A byte-order mark is ignored,
-  and lines may end in CR LF. Any other line ending is refused, even in a legend's comment.
+  and lines may end in CR LF. Any other line ending is refused, even in a legend's comment, except
+  that a legend ignores a CR or a form feed at either end of a line.
+- Trailing blanks, remarks and empty rows, even at the end, count toward the grid's size. So they
+  can change what a skip at the edge does.
 - A legend's tabs separate its words, so its refusal for a control character never names one.
-- A grid with no cells is refused. Empty lines count as rows, even at the end.
+- A grid with no cells is refused.
 - In quoted text, and in the grid that's shown beside the map, a blank is printed as it was drawn.
 - A blank can't be given a meaning. A symbol has at most one plain line, which may be a `start`, and
   one for each heading. A second `edges` line is refused even if it agrees with the first.
@@ -57,6 +58,7 @@
 - A `{` that's a quote symbol, is undefined or ends an open text is listed bare, though it opens
   nothing.
 - A negated condition is in parentheses, unless it's one name of ASCII letters, digits and `_`.
+- Once one warning can't be written, the rest are still tried.
 - A cell that's only skipped has its own mark on the map, and isn't unused.
 - An unused blank stays blank on the map, and isn't counted.
 - The grid is shown beside its map only if it has 36 columns or fewer.

@@ -58,6 +58,9 @@ A grid is UTF-8 text, with one character to a cell and no tabs. Short rows are f
 which do nothing. Unless the legend says otherwise, the pointer starts at the top left, heading
 east, and opposite edges are joined.
 
+A grid can't have a control character. That covers tabs, Unicode's line and paragraph separators,
+and the invisible marks that set the direction of text. Private-use characters are ordinary symbols.
+
 A blank is any of Unicode's space separators (category Zs), such as the no-break space in pasted
 text. It takes one cell in a grid, and in a legend it counts as an ordinary space.
 
@@ -189,19 +192,22 @@ Proved, for every grid and legend, once they've been read:
 - The map has `.` on each cell that the pointer can land on, `~` on each that it can only jump over,
   and `X` on every other symbol that isn't in a remark. The rest is blank. Its count is the number
   of `X`s.
-- Naming a symbol for remarks changes neither the paths, what each step does, the exit code nor
-  which cells get a warning. On the map, it only blanks the `X`s in remarks (src/remarks.stet).
+- A remark begins at its row's first remark symbol that no path reads inside quotes.
+- Naming a symbol for remarks changes neither the paths, what each step does, nor which cells are
+  reached and undefined. On the map, it only blanks the `X`s in remarks (src/remarks.stet).
 - Swapping one kind of blank for another in a grid changes no path and no mark, and so neither the
   count nor the exit code (src/blanks.stet).
 - There's one warning for each reached cell with an undefined symbol, in order of row and then
-  column. Each is sent to standard error, even if the listing can't be written.
+  column. Then there's one for each remark whose prose a path lands on, for its leftmost such cell,
+  in order of row. There are no others. Each is sent to standard error, even if the listing or an
+  earlier warning can't be written.
 
 Proved about the command as a whole:
-- A translation exits with 0 or 1 only if it printed the listing and the map. The code is 1 if a
-  path reaches an undefined symbol. A refused input or a failed write exits with 2 or 3.
-- A grid in UTF-8 is refused if it has no cells, or has a character that's unsafe to print, even in
-  a remark. Those are tabs, control characters, Unicode's line and paragraph separators, and the
-  invisible marks that set the direction of text. Nothing else in its text gets it refused.
+- A translation exits with 0 or 1 only if it wrote the listing, the map and every warning. The code
+  is then 1 just if a path reaches an undefined symbol. If it only lost a warning, the code is 3. A
+  refused input or another failed write exits with 2 or 3.
+- A grid in UTF-8 is refused if it has no cells, or has a control character, even in a remark.
+  Nothing else in its text gets it refused. Which characters those are is only tested.
 - Parsing and translation never run forever, even if the drawn program would. Parsing never crashes,
   and translation can only crash if one of the checks below fails.
 
@@ -218,17 +224,18 @@ Only tested:
   tests translate thousands of random grids and legends, and every flow graph of up to five steps.
 - Reading the files and the legend, including which legends are refused, and looking up a cell's
   symbol and its meaning. The proofs trust this for which of a symbol's lines applies, which symbols
-  are starts, which one begins a remark, whether the edges stop, and which move each name stands for.
+  are starts, which one is for remarks, whether the edges stop, and which move each name stands for.
 - Turning each checked line into text: its words, keywords, `not`, label, coordinates and arrow. The
   tests run the printed text along every path, beside a separate model of the language.
 - Which of a legend's words get backticks. It's only proved that they never come out as `stop`,
   `stop: off the edge`, `do nothing` or a jump, begin with `not `, `fail: ` or `}`, or end with `{`.
 - That the tests of `choice` are in the legend's order, with none for the last move.
-- That a `remarks` line leaves the listing and the warnings the same to the letter.
-- Which characters are blanks. A test tries every character.
+- That a `remarks` line leaves the listing and the warnings about undefined symbols the same to the
+  letter.
+- Which characters are blanks, and which are control characters. Tests try every character.
 - The map's ruler, and the grid that's shown beside it.
-- The text of each warning and refusal, including the cell and the symbol that it names, and which
-  failures exit with 2 and which with 3.
+- The text of each warning and refusal, including the cell, the symbol and the code point that it
+  names, and which failures other than a lost warning exit with 2 and which with 3.
 
 The only limits on size are memory, which no proof covers, and the graph library's billion nodes or
 edges. A million cells in a line take about a second. But time grows with the number of steps times

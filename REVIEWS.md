@@ -1,5 +1,8 @@
 # Reviews
 
+Nothing below is still open. The ticket "Five faults in remarks, refusals and lost warnings" had the
+bug fixed, and answered each question. README.md and NOTES.md say what holds now.
+
 ## 2027-01-09, at 4fd94a3: no bug found
 
 Tried on the built program:
