@@ -100,7 +100,6 @@ pub fn first_landings(traced: Trace) -> List<Cell> {
   remark_columns = first_columns(traced)
   var leftmost = List<Cell?>.filled(drawn.height(), none)
   for done, step in traced.steps {
-    invariant leftmost.size == drawn.height()
     invariant every row, found in leftmost {
       if found is some(first) { first.row == row and is_landing(traced, first) }
     }

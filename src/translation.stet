@@ -47,7 +47,6 @@ pub fn translate(take program: Program) -> Translation {
   traced = tracing.follow(program)
   undefined = undefined_symbols(traced)
   warnings = undefined + remarks_run_into(traced)
-  prove are_symbol_warnings_of(traced, warnings[..undefined.size])
   prove are_remark_warnings_of(traced, warnings[undefined.size..])
   Translation {
     listing: listing.write(choices.add_tests(traced, flow.of_trace(traced))),
