@@ -20,8 +20,8 @@ None.
 9. Every move of every choice is followed, the listing does what my grid does whichever is picked,
    and no cell on those paths is marked unused.
 10. With `edges stop`, no path, skip or text ever comes back in at the opposite edge.
-11. Adding a valid `remarks` line never changes the listing, the warnings about undefined symbols, or
-    the exit code of a run whose output is all written.
+11. Adding a valid `remarks` line never changes the listing, the warnings about undefined symbols,
+    or the exit code of a run whose output is all written.
 12. The map's count is the number of its `X`s.
 13. A legend that was accepted before there were `remarks` lines gives the same map.
 14. A symbol that a path reads inside quotes never begins a remark.

@@ -17,11 +17,14 @@ pub fn is_blank(symbol: Char) -> Bool { unicode.category(symbol) is :space_separ
 // A terminal acts on these, and doesn't draw them. Char.is_unsafe_to_print won't do, since it has
 // some private-use characters too, which are good symbols.
 pub table is_control(symbol: Char) -> Bool {
-  '\u{0}'..='\u{1f}' or '\u{7f}'..='\u{9f}' => true
-  '\u{2028}' or '\u{2029}'                  => true           // line and paragraph separators
-  '\u{61c}' or '\u{200e}' or '\u{200f}'     => true           // marks that set the text's direction
-  '\u{202a}'..='\u{202e}' or '\u{2066}'..='\u{2069}' => true  // the same, for a stretch of text
-  else                                      => false
+  '\u{0}'..='\u{1f}'       => true
+  '\u{7f}'..='\u{9f}'      => true
+  '\u{2028}' or '\u{2029}' => true  // The line and paragraph separators.
+  '\u{61c}'                => true  // This and the rest set the direction of text.
+  '\u{200e}' or '\u{200f}' => true
+  '\u{202a}'..='\u{202e}'  => true
+  '\u{2066}'..='\u{2069}'  => true
+  else                     => false
 }
 
 pub fn code_point(symbol: Char) -> Text { "U+{Int(symbol).hex(4).upper_ascii()}" }
