@@ -1,31 +1,25 @@
 # Notes
 
-## Open questions
-None.
-
 ## Rules that must always hold
 1. The listing does what my grid does: the same actions in the same order, whichever way each test
-   comes out.
-2. Both outcomes of every test are followed, and no cell on those paths is marked unused.
-3. A cell that no path touches is marked unused, unless it's in a remark, where it's left blank. No
-   step is listed that can't be reached.
+   or choice comes out.
+2. Both outcomes of every test and every move of every choice are followed, and no cell on those
+   paths is marked unused.
+3. A symbol that no path touches is marked unused, unless it's in a remark, where it's left blank.
+   The map's count is the number of its `X`s.
 4. A cell that's crossed in two directions, or both inside and outside quotes, is two separate
-   steps, and no step is listed twice.
-5. A symbol inside quotes is only text. It never turns, tests or stops.
+   steps. No step is listed twice, and none is listed that can't be reached.
+5. A symbol that a path reads inside quotes is only text. It never turns, tests or stops that path,
+   and it never begins a remark.
 6. Translation always finishes, even if my program would loop forever.
-7. Swapping one kind of blank for another in a grid never changes the paths, the map's marks and
+7. With `edges stop`, no path, skip or text ever comes back in at the opposite edge.
+8. Swapping one kind of blank for another in a grid never changes the paths, the map's marks and
    count, or the exit code.
-8. Every reached cell with an undefined symbol is reported once, in a way that tells me which
-   character it is.
-9. Every move of every choice is followed, the listing does what my grid does whichever is picked,
-   and no cell on those paths is marked unused.
-10. With `edges stop`, no path, skip or text ever comes back in at the opposite edge.
-11. Adding a valid `remarks` line never changes the listing, the warnings about undefined symbols,
-    or the exit code of a run whose output is all written.
-12. The map's count is the number of its `X`s.
-13. A legend that was accepted before there were `remarks` lines gives the same map.
-14. A symbol that a path reads inside quotes never begins a remark.
-15. Each remark whose prose a path lands on gets exactly one warning, and no other remark gets one.
+9. Adding a valid `remarks` line never changes the listing, the warnings about undefined symbols,
+   or the exit code of a run whose output is all written.
+10. Every reached cell with an undefined symbol is reported once, in a way that tells me which
+    character it is.
+11. Each remark whose prose a path lands on gets exactly one warning, and no other remark gets one.
 
 ## Other rules
 - A cell is one Unicode code point, however wide a terminal draws it. A byte-order mark is ignored,
