@@ -27,7 +27,9 @@ test "a grid that can't be read is refused" with scenarios {
     expect run_command("binary.grid") == refusal("binary.grid: it isn't UTF-8 text")
     expect run_command("tab.grid")
       == refusal("tab.grid: 2:2: a tab or a control character can't be in a grid (U+0009)")
-    expect run_command("", input: "\n") == refusal("standard input: the grid has no cells")
+    for empty in ["\n", "\n\n"] {
+      expect run_command("", input: empty) == refusal("standard input: the grid has no cells")
+    }
   })
 }
 
@@ -806,5 +808,174 @@ test "so does that of any such character, if it's the first of several" with sce
           == refusal("my.legend: line 2: a control character can't be in a legend {ending}")
       }
     }
+  })
+}
+
+test "a loop with two entries picks one by the variable entry" with scenarios {
+  with_tool(() => {
+    lines: List<Str> = [arrows, "T test ahead south hot", "a do wave", "b do ring"]
+    expected = """
+      1:1 →  if hot \{
+               entry := 1
+             } else \{
+               entry := 2
+             }
+             loop \{
+               if entry = 1 \{
+      1:3 →      wave
+                 entry := 2
+               } else \{
+      2:3 ←      ring
+                 entry := 1
+               }
+             }
+
+      Map: 0 unused symbols  (X unused, . used, ~ only skipped)
+        1234
+      1 ....   T>av
+      2 ....    ^b<
+      3 ....   >  ^
+
+      """
+    expect run_with(lines, "T>av\n ^b<\n>  ^\n") == CommandResult { stdout: expected }
+  })
+}
+
+test "a break out of two loops names the outer one" with scenarios {
+  with_tool(() => {
+    lines: List<Str> = [
+      arrows,
+      "T test south ahead done",
+      "U test south ahead again",
+      "a do wave",
+      "b do ring",
+      "@ stop",
+    ]
+    expected = """
+             loop1: loop \{
+      1:2 →    wave
+               loop \{
+      1:4 →      ring
+      1:5 →      if done \{ break loop1 }
+      1:6 →      if not again \{ break }
+               }
+             }
+      2:5 ↓  stop
+
+      Map: 0 unused symbols  (X unused, . used, ~ only skipped)
+        1234567
+      1 .......   >a>bTUv
+      2 . . ...       @
+      3 . .....     ^  <
+      4 .......   ^     <
+
+      """
+    expect run_with(lines, ">a>bTUv\n    @\n  ^  <\n^     <\n")
+      == CommandResult { stdout: expected }
+  })
+}
+
+test "a jump past a join leaves a named block" with scenarios {
+  with_tool(() => {
+    expected = """
+             block1: \{
+      1:1 →    if not (pop = 0) \{
+      1:2 →      if pop = 0 \{ break block1 }
+               }
+      1:3 →    push 1
+             }
+      1:4 →  push 2
+      1:5 →  stop
+
+      Map: 0 unused symbols  (X unused, . used, ~ only skipped)
+        12345
+      1 .....   ??12@
+
+      """
+    expect run_command("", input: "??12@\n") == CommandResult { stdout: expected }
+  })
+}
+
+test "a test in another's second branch is an else if" with scenarios {
+  with_tool(() => {
+    lines: List<Str> = [
+      arrows,
+      "T test south ahead hot",
+      "U test south ahead cold",
+      "a do wave",
+      "b do ring",
+      "c do bow",
+      "@ stop",
+    ]
+    expected = """
+      1:1 →  if hot \{
+      2:1 ↓    wave
+      1:2 →  } else if cold \{
+      2:2 ↓    ring
+             } else \{
+      1:3 →    bow
+             }
+      3:5 →  stop
+
+      Map: 0 unused symbols  (X unused, . used, ~ only skipped)
+        12345
+      1 ....    TUcv
+      2 .. .    ab
+      3 .....   >> >@
+
+      """
+    expect run_with(lines, "TUcv\nab\n>> >@\n") == CommandResult { stdout: expected }
+  })
+}
+
+test "a circle of moves is a loop that does nothing" with scenarios {
+  with_tool(() => {
+    expected = """
+      1:1 →  push 1
+             loop \{
+      1:3 →    do nothing
+             }
+
+      Map: 0 unused symbols  (X unused, . used, ~ only skipped)
+        123
+      1 ...   1>v
+      2  ..    ^<
+
+      """
+    expect run_command("", input: "1>v\n ^<\n") == CommandResult { stdout: expected }
+  })
+}
+
+test "a byte-order mark and a CR LF aren't in a text that runs around the grid" with scenarios {
+  with_tool(() => {
+    write_file("my.grid", "\u{feff}\"@1\r\n")
+    expected = """
+      1:1 →  push "@1"
+      1:2 →  stop
+
+      Map: 0 unused symbols  (X unused, . used, ~ only skipped)
+        123
+      1 ...   "@1
+
+      """
+    expect run_command("my.grid") == CommandResult { stdout: expected }
+  })
+}
+
+test "a trailing blank widens the grid for a skip, and a legend has no comment after its words"
+    with scenarios {
+  with_tool(() => {
+    lines: List<Str> = ["< go west", "v go south", "# skip", "a do wave // twice", "@ stop"]
+    expected = """
+      2:5 ←  wave // twice
+      2:4 ←  stop
+
+      Map: 0 unused symbols  (X unused, . used, ~ only skipped)
+        123456
+      1 ...        v
+      2 .....~   # <@a
+
+      """
+    expect run_with(lines, "  v\n# <@a \n") == CommandResult { stdout: expected }
   })
 }
