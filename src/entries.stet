@@ -4,7 +4,8 @@
 // variable, but could make the listing exponentially long.
 part entries_claims
 
-import ./flow { Node }
+import ./chains
+import ./flow { Node, Value }
 import ./loops
 
 // The new top of an entry's loop, and the number that picks that entry there.
@@ -20,7 +21,8 @@ pub fn merge(take nodes: List<Node>) -> List<Node> {
   var detours = List<Detour?>.filled(drawn_count, none)
   for found in loops.find(nodes).loops {
     if found.entries.size <= 1 { continue }
-    top = add_top(edit nodes, proof_only(drawn_count), found.entries)
+    values = List.filled_by(found.entries.size, index => Value.entry(index + 1))
+    top = chains.add(edit nodes, proof_only(drawn_count), values, found.entries)
     for index, entry in found.entries { detours[entry] = Detour { top, number: index + 1 } }
   }
 
@@ -39,38 +41,10 @@ pub fn merge(take nodes: List<Node>) -> List<Node> {
       Detour { top, number } = detours[nodes[source].next[outcome]] else continue
       spec before = nodes
       nodes[source].next[outcome] = nodes.size
-      nodes.push(Node { text: "entry := {number}", next: [top], entry: :sets(number) })
-      proof picks_are_kept(before, nodes, drawn_count)
+      nodes.push(Node { text: "entry := {number}", next: [top], variable: :sets(:entry(number)) })
+      proof chains.picks_are_kept(before, nodes, drawn_count)
     }
   }
 
   nodes
-}
-
-// Adds a chain of tests that picks one of `entries`, and returns the first test.
-fn add_top(edit nodes: List<Node>, drawn_count: ProofOnly<Size>, entries: [Size]) -> Size {
-  proved require flow.is_graph(nodes) and drawn_count <= nodes.size and entries.size > 0
-  proved require every entry in entries { flow.start < entry < drawn_count }
-  claim flow.is_graph(nodes) and flow.start < result < nodes.size
-  claim (old nodes).is_prefix_of(nodes)
-  claim every index in old nodes.size..nodes.size { is_added(nodes[index]) }
-  claim every index, entry in entries { picked(nodes, drawn_count, result, index + 1) == entry }
-
-  var otherwise = entries[entries.size - 1]
-  for index in reverse 0..entries.size - 1 {
-    invariant every later in index..entries.size {
-      picked(nodes, drawn_count, otherwise, later + 1) == entries[later]
-    }
-
-    number = index + 1
-    nodes.push(Node {
-      text: "entry = {number}",
-      next: [entries[index], otherwise],
-      entry: :tests(number),
-    })
-
-    otherwise = nodes.size - 1
-  }
-
-  otherwise
 }

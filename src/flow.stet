@@ -4,6 +4,7 @@ part flow_claims
 
 import graph
 import ./gliding { glides, goes_on_to, only_moves }
+import ./moves { Way }
 import ./pointer { Program, Step }
 import ./quoting
 import ./tracing { Trace }
@@ -12,10 +13,18 @@ import ./wording
 // A node with two successors is a test: `text` is its condition, and the first successor follows
 // when that holds. A node with none ends the program. `step` is none if the translation added it.
 // A choice has a successor for each of its ways, until choices.stet gives it tests.
-pub data Node { text: Text, step: Step? = none, next: List<Size> = [], entry: EntryUse? = none }
+pub data Node {
+  text: Text,
+  step: Step? = none,
+  next: List<Size> = [],
+  variable: VariableUse? = none,
+}
 
-// What an added node does with the variable `entry`.
-pub type EntryUse = sets(Int) | tests(Int)
+// What an added node does with one of the listing's own variables.
+pub type VariableUse = sets(Value) | tests(Value)
+
+// One of those variables, with a value that it can have.
+pub type Value = choice(Way) | entry(Int)
 
 // The first node does nothing and no edge leads to it, so even a loop at the very beginning is
 // entered along an edge. Every other node can be reached from it.

@@ -14,7 +14,7 @@ pub spec fn is_flow_of(traced: Trace, nodes: [Node]) -> Bool {
 
 spec fn are_steps(traced: Trace, nodes: [Node]) -> Bool {
   every index, node in nodes {
-    node.entry is none
+    node.variable is none
       and if index == start {
         node.step is none
       } else {
