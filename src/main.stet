@@ -93,10 +93,8 @@ fn run(options: Options) -> u8 {
 
   program = Program { legend: read_legend(options.legend), grid: read_grid(options.grid) }
   translated = translate(program)
-  io.write_stdout("{translated.listing}\n{translated.map}") catch e {
-    for warning in translated.warnings { _ = warn(warning) }
-    fail e
-  }
+  var lost_listing: io.Error? = none
+  io.write_stdout("{translated.listing}\n{translated.map}") catch e { lost_listing = e }
 
   var are_all_written = true
   for warning in translated.warnings {
@@ -105,6 +103,7 @@ fn run(options: Options) -> u8 {
     if not warn(warning) { are_all_written = false }
   }
 
+  if lost_listing is some(e) { fail e }
   if not are_all_written { return exit_lost_output }
   if translated.reaches_undefined { exit_undefined_symbol } else { 0 }
 }
