@@ -1,11 +1,14 @@
-import ./grid
-import ./legend
+import ./samples { program_of }
+
+const legend_text = """
+  ? choose skip,back,ahead dice
+  % choose left,east coin
+  _ test east west hot
+  @ stop
+  """
 
 fn nodes_of(drawing: Str) -> List<Text> {
-  meanings = legend.parse(
-    "? choose skip,back,ahead dice\n% choose left,east coin\n_ test east west hot\n@ stop"
-  )
-  traced = tracing.follow(Program { grid: grid.parse(drawing), legend: meanings })
+  traced = tracing.follow(program_of(drawing, legend_text))
   add_tests(traced, flow.of_trace(traced)).map(node => "{node.text} {node.next}")
 }
 

@@ -1,5 +1,3 @@
-import ./grid
-import ./legend
 import ./samples { program_of }
 
 const top_left = Step { cell: Cell { row: 0, column: 0 }, heading: :east }
@@ -44,8 +42,8 @@ test "only the symbol that began a text ends it" {
 }
 
 fn start_of(drawing: Str) -> Text {
-  meanings = legend.parse("S start south\nW start west\n' quote say")
-  "{Program { grid: grid.parse(drawing), legend: meanings }.first_step()}"
+  program = program_of(drawing, "S start south\nW start west\n' quote say")
+  "{program.first_step()}"
 }
 
 test start_of {

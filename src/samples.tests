@@ -6,10 +6,13 @@ import ./legend
 import ./model
 import ./pointer { Program }
 
-// The default legend, with a second kind of quote.
-pub fn program_of(drawing: Str) -> Program {
-  Program { grid: grid.parse(drawing), legend: legend.parse(legend.default_text + "' quote say") }
+const legend_with_two_quotes: Text = legend.default_text + "' quote say"
+
+pub fn program_of(drawing: Str, legend_text: Str = legend_with_two_quotes) -> Program {
+  Program { grid: grid.parse(drawing), legend: legend.parse(legend_text) }
 }
+
+pub fn pick(edit rng: random.Rng, texts: [Text]) -> Text { texts[rng.below(texts.size)] }
 
 pub fn every_char() -> List<Char> {
   List.filled_by(0x110000, code => Char.of(u32(code))).filter_map(symbol => symbol)

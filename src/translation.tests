@@ -1,12 +1,10 @@
 import random
-import ./legend
 import ./model { Model, Pointer }
 import ./reader { Reader }
-import ./grid
-import ./samples
+import ./samples { pick, program_of }
 
 fn translation_of(drawing: Str, legend_text: Str = model.legend_text) -> Translation {
-  translate(Program { grid: grid.parse(drawing), legend: legend.parse(legend_text) })
+  translate(program_of(drawing, legend_text))
 }
 
 // Compares all that's printed for a drawing with what the model says.
@@ -122,16 +120,24 @@ test "so does one at either end of ASCII, or of a number of digits" {
   check_warning_of(each(0x21, 0x7e, 0xa1, 0xff, 0x100, 0xfff, 0x1000, 0xffff, 0x10000, 0x10ffff))
 }
 
-fn random_grid(edit rng: random.Rng, symbols: [Char]) -> Text {
+fn random_rows(edit rng: random.Rng, symbols: [Char], lengths: [Int]) -> Text {
   var drawing = ""
-  width = rng.between(1, 14)
-  for row in 0..rng.between(1, 12) {
-    length = if row > 0 and rng.chance(0.1) { rng.below(width) } else { width }
+  for length in lengths {
     for _ in 0..length { drawing.push_char(symbols[rng.below(symbols.size)]) }
     drawing.add("\n")
   }
 
   drawing
+}
+
+fn random_grid(edit rng: random.Rng, symbols: [Char]) -> Text {
+  width = rng.between(1, 14)
+  var lengths: List<Int> = [width]
+  for _ in 1..rng.between(1, 12) {
+    lengths.push(if rng.chance(0.1) { rng.below(width) } else { width })
+  }
+
+  random_rows(edit rng, symbols, lengths)
 }
 
 // Most drawings have few symbols that end a path, or they would be over too soon.
@@ -154,14 +160,11 @@ test "so is one whose edges stop" (seed: u32) {
 // These are too wide to be shown beside their maps, and their paths run past the ends of short
 // rows.
 test "a wide grid with short rows is translated as the model says" (seed: u32) {
-  var rng = random.new(seed), drawing = ""
-  symbols = "><^v/#_|?Ta\"     ".char_list()
-  for row in 0..rng.between(2, 8) {
-    length = if row == 0 { rng.between(35, 45) } else { rng.below(12) }
-    for _ in 0..length { drawing.push_char(symbols[rng.below(symbols.size)]) }
-    drawing.add("\n")
-  }
+  var rng = random.new(seed)
+  var lengths: List<Int> = [rng.between(35, 45)]
+  for _ in 1..rng.between(2, 8) { lengths.push(rng.below(12)) }
 
+  drawing = random_rows(edit rng, "><^v/#_|?Ta\"     ".char_list(), lengths)
   check(drawing)
   check(drawing, "{model.legend_text}\nedges stop")
   check(samples.with_any_blanks(edit rng, drawing))
@@ -221,9 +224,7 @@ const confusing_phrases: List<Text> = [
   "`",
 ]
 
-fn pick(edit rng: random.Rng, words: [Text]) -> Text { words[rng.below(words.size)] }
-
-fn random_definition(edit rng: random.Rng) -> Text {
+fn random_meaning_but_choose(edit rng: random.Rng) -> Text {
   (move, other) = (pick(edit rng, all_moves), pick(edit rng, all_moves))
   phrase = pick(edit rng, if rng.chance(0.3) { confusing_phrases } else { plain_phrases })
   match rng.below(20) {
@@ -244,7 +245,9 @@ test "a random grid with a random legend is translated as the model says" (seed:
   for _ in 0..5 {
     var legend_text = ""
     for symbol in symbols {
-      if rng.chance(0.97) { legend_text.add("{symbol} {random_definition(edit rng)}\n") }
+      if rng.chance(0.97) {
+        legend_text.add("{symbol} {random_meaning_but_choose(edit rng)}\n")
+      }
     }
 
     check(random_grid(edit rng, symbols + [' ', ' ']), legend_text)
@@ -252,7 +255,7 @@ test "a random grid with a random legend is translated as the model says" (seed:
 }
 
 fn random_meaning(edit rng: random.Rng) -> Text {
-  if rng.chance(0.75) { return random_definition(edit rng) }
+  if rng.chance(0.75) { return random_meaning_but_choose(edit rng) }
   var ways = copy all_moves
   rng.shuffle(edit ways)
   count = if rng.chance(0.7) { rng.between(2, 4) } else { rng.between(2, 9) }

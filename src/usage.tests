@@ -1,6 +1,4 @@
-import ./grid
 import ./legend
-import ./pointer { Program }
 import ./samples { program_of }
 import ./tracing
 
@@ -37,10 +35,9 @@ test "row numbers line up" {
 
 // Each row's marks, when a ; begins a remark. These drawings have fewer than ten rows.
 fn marks_with_remarks(drawing: Str) -> List<Text> {
-  meanings = legend.parse(legend.default_text + "remarks ;\n; do ring")
-  drawn = grid.parse(drawing)
-  lines = draw_map(tracing.follow(Program { grid: drawn, legend: meanings })).lines()
-  lines[2..].map(line => "{line.pad_end(80)[2..2 + drawn.width].trim_end()}")
+  traced = tracing.follow(program_of(drawing, legend.default_text + "remarks ;\n; do ring"))
+  width = traced.program.grid.width
+  draw_map(traced).lines()[2..].map(line => "{line.pad_end(80)[2..2 + width].trim_end()}")
 }
 
 test marks_with_remarks {

@@ -1,6 +1,6 @@
 import random
 import ./listing
-import ./samples
+import ./samples { pick }
 
 test shown {
   "push 1"          => "push 1"
@@ -31,8 +31,6 @@ test negated {
 
 const blanks: List<Text> = [" ", "\u{a0}", "\u{2009}", "\u{3000}", "\u{2800}", "\u{3164}"]
 const invisibles: List<Text> = ["\u{200b}", "\u{200d}", "\u{2060}", "\u{fe0f}", "\u{feff}"]
-
-fn pick(edit rng: random.Rng, texts: [Text]) -> Text { texts[rng.below(texts.size)] }
 
 // The same words to a reader, with other spaces, some that can't be seen, and some punctuation.
 fn disguised(edit rng: random.Rng, line: Str) -> Text {
