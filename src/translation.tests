@@ -1,9 +1,13 @@
 import random
+import ./generators {
+  all_moves, confusing_phrases, random_drawing, random_grid, random_legend,
+  random_meaning_but_choose, random_rows,
+}
 import ./model { Model, Pointer }
 import ./reader { Reader }
 import ./samples { pick, program_of }
 
-fn translation_of(drawing: Str, legend_text: Str = model.legend_text) -> Translation {
+pub fn translation_of(drawing: Str, legend_text: Str = model.legend_text) -> Translation {
   translate(program_of(drawing, legend_text))
 }
 
@@ -94,263 +98,6 @@ fn expected_remark_warnings(expected: Model) -> List<Text> {
   expected.prose_landed_on().map(((y, x)) => "{y + 1}:{x + 1}: a path runs into a remark")
 }
 
-// A reader can only rely on the characters of a warning that are plain to see.
-fn symbol_read_from(warning: Str) -> Char? {
-  visible = Text.from_chars(warning.char_list().filter(c => c is '!'..='~'))
-  name = try visible.cut_text("define").1
-  if name.char_list() is [symbol] { return symbol }
-  digits = try name.strip_prefix("(U+")?.strip_suffix(")")
-  Char.of(try u32.of(try digits.parse_digits(16)))
-}
-
-fn check_warning_of(code: Int) {
-  symbol = Char.of(u32(code)) else return
-  if model.is_refused(symbol) or model.blanks.has(symbol) { return }
-  warnings = translation_of(" {symbol}", "").warnings
-  expect warnings.map(warning => symbol_read_from(warning)) == [some(symbol)]
-  expect warnings == ["1:2: the legend doesn't define {model.name_of(symbol)}"]
-}
-
-test "a warning tells which character it means" (seed: u32) {
-  var rng = random.new(seed)
-  for limit in [0x80, 0x100, 0x1000, 0x10000, 0x110000] { check_warning_of(rng.below(limit)) }
-}
-
-test "so does one at either end of ASCII, or of a number of digits" {
-  check_warning_of(each(0x21, 0x7e, 0xa1, 0xff, 0x100, 0xfff, 0x1000, 0xffff, 0x10000, 0x10ffff))
-}
-
-fn random_rows(edit rng: random.Rng, symbols: [Char], lengths: [Int]) -> Text {
-  var drawing = ""
-  for length in lengths {
-    for _ in 0..length { drawing.push_char(symbols[rng.below(symbols.size)]) }
-    drawing.add("\n")
-  }
-
-  drawing
-}
-
-fn random_grid(edit rng: random.Rng, symbols: [Char]) -> Text {
-  width = rng.between(1, 14)
-  var lengths: List<Int> = [width]
-  for _ in 1..rng.between(1, 12) {
-    lengths.push(if rng.chance(0.1) { rng.below(width) } else { width })
-  }
-
-  random_rows(edit rng, symbols, lengths)
-}
-
-// Most drawings have few symbols that end a path, or they would be over too soon.
-fn random_drawing(seed: u32) -> Text {
-  var rng = random.new(seed)
-  extras = ["", "@é", "\"'#", "        ", "TTTTTT????", "aaaaaaaa"].filter(_ => rng.chance(0.5))
-  random_grid(edit rng, ("><^vLRB/\\I-#_|?Taa  " + extras.join("")).char_list())
-}
-
-test "a random grid is translated as the model says" (seed: u32) {
-  for more in 0..5 { check(random_drawing(seed *% 5 +% u32(more))) }
-}
-
-test "so is one whose edges stop" (seed: u32) {
-  for more in 0..5 {
-    check(random_drawing(seed *% 5 +% u32(more)), "{model.legend_text}\nedges stop")
-  }
-}
-
-// These are too wide to be shown beside their maps, and their paths run past the ends of short
-// rows.
-test "a wide grid with short rows is translated as the model says" (seed: u32) {
-  var rng = random.new(seed)
-  var lengths: List<Int> = [rng.between(35, 45)]
-  for _ in 1..rng.between(2, 8) { lengths.push(rng.below(12)) }
-
-  drawing = random_rows(edit rng, "><^v/#_|?Ta\"     ".char_list(), lengths)
-  check(drawing)
-  check(drawing, "{model.legend_text}\nedges stop")
-  check(samples.with_any_blanks(edit rng, drawing))
-  check(drawing, "{model.legend_text}\nremarks a")
-}
-
-// The lines of the text, with an ordinary space for each blank, and none at their ends.
-fn plain_lines(text: Str) -> List<Text> {
-  plain =
-    Text.from_chars(text.char_list().map(c => if model.blanks.has(c) { Char(' ') } else { c }))
-  plain.lines().map(line => "{line.trim_end()}")
-}
-
-test "swapping a grid's blanks changes nothing but how they're printed" (seed: u32) {
-  var rng = random.new(seed)
-  drawing = random_drawing(seed)
-  swapped = samples.with_any_blanks(edit rng, drawing)
-  (before, after) = (translation_of(drawing), translation_of(swapped))
-  expect plain_lines(after.listing) == before.listing.lines().map(line => "{line}")
-  expect plain_lines(after.map) == before.map.lines().map(line => "{line}")
-  expect after.warnings == before.warnings
-  check(swapped)
-}
-
-const all_moves: List<Text> = [
-  "north", "east", "south", "west", "left", "right", "back", "ahead", "skip",
-]
-
-const plain_phrases: List<Text> = [
-  "ready", "x > 0", "(a) or (b)", "(a)||(b)", "café", "breakfast", "wait while busy", "say: hi",
-]
-
-// These look like the listing's own words.
-const confusing_phrases: List<Text> = [
-  "break",
-  "break loop1",
-  "continue",
-  "}",
-  "\{",
-  "} else \{",
-  "loop \{",
-  "block1: \{",
-  "stop",
-  "stop: off the edge",
-  "if x \{",
-  "x \{ break }",
-  "loop1: while x \{",
-  "not ready",
-  "not (x > 0)",
-  "entry = 1",
-  "entry := 2",
-  "choice = north",
-  "choice := ready",
-  "do nothing",
-  "fail: undefined symbol x",
-  "`stop`",
-  "`",
-]
-
-fn random_meaning_but_choose(edit rng: random.Rng) -> Text {
-  (move, other) = (pick(edit rng, all_moves), pick(edit rng, all_moves))
-  phrase = pick(edit rng, if rng.chance(0.3) { confusing_phrases } else { plain_phrases })
-  match rng.below(20) {
-    0..=3 => "go {move}"
-    4..=5 => "mirror {pick(edit rng, ["/", "\\", "|", "-"])}"
-    6 => "skip"
-    7..=13 => "test {move} {other} {phrase}"
-    14..=17 => "do {phrase}"
-    18 => "quote {phrase}"
-    else => "stop"
-  }
-}
-
-// The symbols mean something new each time, and now and then one of them is left undefined.
-test "a random grid with a random legend is translated as the model says" (seed: u32) {
-  var rng = random.new(seed)
-  symbols = "ab>/\"é→(\{}".char_list()
-  for _ in 0..5 {
-    var legend_text = ""
-    for symbol in symbols {
-      if rng.chance(0.97) {
-        legend_text.add("{symbol} {random_meaning_but_choose(edit rng)}\n")
-      }
-    }
-
-    check(random_grid(edit rng, symbols + [' ', ' ']), legend_text)
-  }
-}
-
-fn random_meaning(edit rng: random.Rng) -> Text {
-  if rng.chance(0.75) { return random_meaning_but_choose(edit rng) }
-  var ways = copy all_moves
-  rng.shuffle(edit ways)
-  count = if rng.chance(0.7) { rng.between(2, 4) } else { rng.between(2, 9) }
-  "choose {ways[..count].join(",")} {pick(edit rng, confusing_phrases + plain_phrases)}"
-}
-
-// A legend with every form of line, in any order.
-fn random_legend(edit rng: random.Rng, symbols: [Char]) -> Text {
-  var lines = List<Text>()
-  for symbol in symbols {
-    if rng.chance(0.1) {
-      lines.push("{symbol} start {pick(edit rng, model.directions)}")
-    } else if rng.chance(0.9) {
-      lines.push("{symbol} {random_meaning(edit rng)}")
-    }
-
-    for heading in model.directions {
-      if rng.chance(0.2) {
-        lines.push("{symbol} heading {heading} {random_meaning(edit rng)}")
-      }
-    }
-  }
-
-  if rng.chance(0.7) {
-    lines.push(pick(edit rng, ["edges stop", "edges stop", "edges wrap"]))
-  }
-
-  if rng.chance(0.5) { lines.push("remarks {symbols[rng.below(symbols.size)]}") }
-
-  rng.shuffle(edit lines)
-  lines.join("\n")
-}
-
-test "so is one whose legend has every form of line" (seed: u32) {
-  var rng = random.new(seed)
-  symbols = "ab>/\"é→(\{}".char_list()
-  for _ in 0..5 {
-    legend_text = random_legend(edit rng, symbols)
-    drawing = random_grid(edit rng, symbols + [' ', ' '])
-    check(drawing, legend_text)
-    check(samples.with_any_blanks(edit rng, drawing), legend_text)
-  }
-}
-
-// Texts run every way through these. The symbol for remarks may be undefined, or may act, turn,
-// skip, quote or start.
-test "so is one that's full of texts and remarks" (seed: u32) {
-  var rng = random.new(seed)
-  for _ in 0..5 {
-    lines: List<Text> = [
-      model.legend_text,
-      "S start {pick(edit rng, model.directions)}",
-      "remarks {pick(edit rng, [";", "a", "a", "T", "#", "'", "S"])}",
-      pick(edit rng, ["edges stop", "edges wrap"]),
-    ]
-    check(random_grid(edit rng, "\"\"'';;aaaTTT/\\#S    \u{a0}".char_list()), lines.join("\n"))
-  }
-}
-
-test "a line for remarks only blanks some of the map's Xs, and adds its own warnings" (seed: u32) {
-  var rng = random.new(seed)
-  symbols = "ab>/\"é→(\{}".char_list()
-  var lines = random_legend(edit rng, symbols).lines().map(line => "{line}")
-  lines.retain(line => not line.starts_with("remarks"))
-  drawing = random_grid(edit rng, symbols + [';', ' ', ' '])
-  before = translation_of(drawing, lines.join("\n"))
-  lines.insert(rng.between(0, lines.size), "remarks {pick(edit rng, [";", "a", "/", "\"", "é"])}")
-  after = translation_of(drawing, lines.join("\n"))
-  added = expected_remark_warnings(model.of(drawing, lines.join("\n")))
-  expect after.listing == before.listing and after.warnings == before.warnings + added
-  expect after.reaches_undefined == before.reaches_undefined
-
-  // No symbol of the drawing is an X, so all but the one in the first line are marks.
-  expect after.map.starts_with("Map: {after.map.count("X") - 1} unused")
-  expect plain_lines(after.map.replace("X", " "))[1..]
-    == plain_lines(before.map.replace("X", " "))[1..]
-}
-
-fn cells_warned_of(drawing: Str) -> List<Text> {
-  legend_text = "{model.legend_text}\n; go ahead\nremarks ;\nedges stop"
-  translation_of(drawing, legend_text).warnings.map(warning => "{warning.cut_text(": ").0}")
-}
-
-test cells_warned_of {
-  "; \u{a0}"          => []
-  "v\n\\ v\n  #\n; a" => []
-  ";;"                => ["1:2"]
-  "'a;a'"             => []
-  ";'a'"              => ["1:2"]
-  " v\n '\n;a\n '"    => ["3:2"]
-  "   v\n;aa<"        => ["2:2"]
-  "v;a\n>;^"          => ["1:3", "2:3"]
-  "v\n\\;av\n ;x/"    => ["3:3", "2:3", "3:3"]
-}
-
 test "the pointer begins as if it had arrived on the start symbol" {
   legend_text = "S start west\nS heading west do ring\n@ stop"
   expect translation_of("@SS", legend_text).listing == "1:2 ←  ring\n1:1 ←  stop\n"
@@ -381,20 +128,6 @@ test "a place outside the grid is listed once, whether a text, a skip or a move 
   ]
 }
 
-test "a warning ends with each heading in which its cell is reached and undefined" {
-  // The pointer comes to the é heading west, east and south, but never north.
-  warnings_with = ["é heading north stop", "é heading east stop", ""].map(line => {
-    legend_text = "T test south east hot\nv go south\n> go east\n< go west\n{line}"
-    translation_of("TTv\n>é<", legend_text).warnings.join("\n")
-  })
-
-  expect warnings_with == [
-    "2:2: the legend doesn't define é (U+00E9) heading east or south or west",
-    "2:2: the legend doesn't define é (U+00E9) heading south or west",
-    "2:2: the legend doesn't define é (U+00E9)",
-  ]
-}
-
 test "a test can make any two moves, from any direction" {
   legend_text = "{model.legend_text}\n* test {each(all_moves)} {each(all_moves)} lucky"
 
@@ -422,4 +155,107 @@ test "every grid of two by two is translated as the model says" {
       }
     }
   }
+}
+
+test "a random grid is translated as the model says" (seed: u32) {
+  for more in 0..5 { check(random_drawing(seed *% 5 +% u32(more))) }
+}
+
+test "a random grid whose edges stop is translated as the model says" (seed: u32) {
+  for more in 0..5 {
+    check(random_drawing(seed *% 5 +% u32(more)), "{model.legend_text}\nedges stop")
+  }
+}
+
+// These are too wide to be shown beside their maps, and their paths run past the ends of short
+// rows.
+test "a wide grid with short rows is translated as the model says" (seed: u32) {
+  var rng = random.new(seed)
+  var lengths: List<Int> = [rng.between(35, 45)]
+  for _ in 1..rng.between(2, 8) { lengths.push(rng.below(12)) }
+
+  drawing = random_rows(edit rng, "><^v/#_|?Ta\"     ".char_list(), lengths)
+  check(drawing)
+  check(drawing, "{model.legend_text}\nedges stop")
+  check(samples.with_any_blanks(edit rng, drawing))
+  check(drawing, "{model.legend_text}\nremarks a")
+}
+
+// The symbols mean something new each time, and now and then one of them is left undefined.
+test "a random grid with a random legend is translated as the model says" (seed: u32) {
+  var rng = random.new(seed)
+  symbols = "ab>/\"é→(\{}".char_list()
+  for _ in 0..5 {
+    var legend_text = ""
+    for symbol in symbols {
+      if rng.chance(0.97) {
+        legend_text.add("{symbol} {random_meaning_but_choose(edit rng)}\n")
+      }
+    }
+
+    check(random_grid(edit rng, symbols + [' ', ' ']), legend_text)
+  }
+}
+
+test "a grid whose legend has every form of line is translated as the model says" (seed: u32) {
+  var rng = random.new(seed)
+  symbols = "ab>/\"é→(\{}".char_list()
+  for _ in 0..5 {
+    legend_text = random_legend(edit rng, symbols)
+    drawing = random_grid(edit rng, symbols + [' ', ' '])
+    check(drawing, legend_text)
+    check(samples.with_any_blanks(edit rng, drawing), legend_text)
+  }
+}
+
+// Texts run every way through these. The symbol for remarks may be undefined, or may act, turn,
+// skip, quote or start.
+test "a grid that's full of texts and remarks is translated as the model says" (seed: u32) {
+  var rng = random.new(seed)
+  for _ in 0..5 {
+    lines: List<Text> = [
+      model.legend_text,
+      "S start {pick(edit rng, model.directions)}",
+      "remarks {pick(edit rng, [";", "a", "a", "T", "#", "'", "S"])}",
+      pick(edit rng, ["edges stop", "edges wrap"]),
+    ]
+    check(random_grid(edit rng, "\"\"'';;aaaTTT/\\#S    \u{a0}".char_list()), lines.join("\n"))
+  }
+}
+
+// The lines of the text, with an ordinary space for each blank, and none at their ends.
+fn plain_lines(text: Str) -> List<Text> {
+  plain =
+    Text.from_chars(text.char_list().map(c => if model.blanks.has(c) { Char(' ') } else { c }))
+  plain.lines().map(line => "{line.trim_end()}")
+}
+
+test "swapping a grid's blanks changes nothing but how they're printed" (seed: u32) {
+  var rng = random.new(seed)
+  drawing = random_drawing(seed)
+  swapped = samples.with_any_blanks(edit rng, drawing)
+  (before, after) = (translation_of(drawing), translation_of(swapped))
+  expect plain_lines(after.listing) == before.listing.lines().map(line => "{line}")
+  expect plain_lines(after.map) == before.map.lines().map(line => "{line}")
+  expect after.warnings == before.warnings
+  check(swapped)
+}
+
+test "a line for remarks only blanks some of the map's Xs, and adds its own warnings" (seed: u32) {
+  var rng = random.new(seed)
+  symbols = "ab>/\"é→(\{}".char_list()
+  var lines = random_legend(edit rng, symbols).lines().map(line => "{line}")
+  lines.retain(line => not line.starts_with("remarks"))
+  drawing = random_grid(edit rng, symbols + [';', ' ', ' '])
+  before = translation_of(drawing, lines.join("\n"))
+  lines.insert(rng.between(0, lines.size), "remarks {pick(edit rng, [";", "a", "/", "\"", "é"])}")
+  after = translation_of(drawing, lines.join("\n"))
+  added = expected_remark_warnings(model.of(drawing, lines.join("\n")))
+  expect after.listing == before.listing and after.warnings == before.warnings + added
+  expect after.reaches_undefined == before.reaches_undefined
+
+  // No symbol of the drawing is an X, so all but the one in the first line are marks.
+  expect after.map.starts_with("Map: {after.map.count("X") - 1} unused")
+  expect plain_lines(after.map.replace("X", " "))[1..]
+    == plain_lines(before.map.replace("X", " "))[1..]
 }
