@@ -18,14 +18,14 @@ test "steps have their coordinates, and nested lines are indented" {
   ]
 }
 
-test "choices" {
+test "a test is an if, with an else if both branches do something" {
   expect listed([[1], [2, 3], [4], [4], []]) == `if a { b } else { c } d`
   expect listed([[1], [2, 3], [3], []]) == `if a { b } c`
   expect listed([[1], [3, 2], [3], []]) == `if not a { b } c`
   expect listed([[1], [2, 2], []]) == `if a { } b`
 }
 
-test "loops" {
+test "a cycle is a loop, which a break leaves" {
   expect listed([[1], [2], [1]]) == `loop { a b }`
   expect listed([[1], [2], [1, 3], []]) == `loop { a if not b { break } } c`
 }

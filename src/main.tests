@@ -5,6 +5,13 @@ import ./samples
 
 fn with_tool(scene: fn()) { scenarios.run(main, autostart: false, scene) }
 
+fn run_with(legend_lines: [Str], drawing: Str) -> CommandResult {
+  write_file("my.legend", legend_lines.join("\n"))
+  run_command("-l my.legend", input: drawing)
+}
+
+const arrows = "> go east\n< go west\n^ go north\nv go south"
+
 fn refusal(message: Str) -> CommandResult {
   CommandResult { exit_code: 2, stderr: "untangle: {message}\n" }
 }
@@ -35,18 +42,17 @@ test "a grid that can't be read is refused" with scenarios {
 
 test "a legend of your own replaces the built-in one" with scenarios {
   with_tool(() => {
-    write_file("mine.legend", "1 stop\n")
-    expect run_command("--legend mine.legend", input: "1.@").stdout.ends_with("1 .XX   1.@\n")
+    expect run_with(["1 stop"], "1.@").stdout.ends_with("1 .XX   1.@\n")
 
     write_file("same.legend", run_command("--show-legend").stdout)
-    expect run_command("-l same.legend", input: "?1@2") == run_command("", input: "?1@2")
+    expect run_command("--legend same.legend", input: "?1@2") == run_command("", input: "?1@2")
   })
 }
 
 test "a legend's words that look like the listing's own are in backticks" with scenarios {
   with_tool(() => {
-    write_file("odd.legend", "? test skip ahead not ready\nb do break\ns do stop\n@ stop\n")
-    expect run_command("-l odd.legend", input: "?bs@").stdout.lines()[..5] == [
+    lines: List<Str> = ["? test skip ahead not ready", "b do break", "s do stop", "@ stop"]
+    expect run_with(lines, "?bs@").stdout.lines()[..5] == [
       "1:1 →  if not (`not ready`) \{",
       "1:2 →    `break`",
       "       }",
@@ -56,28 +62,26 @@ test "a legend's words that look like the listing's own are in backticks" with s
   })
 }
 
-test "so are those that differ only in spacing or punctuation" with scenarios {
+test "words that differ from the listing's own only in spacing or punctuation are in backticks"
+    with scenarios {
   with_tool(() => {
     words = each("stop\u{a0}", "\u{200b}stop", "break\u{a0}loop1", "break;", "entry:=2")
-    write_file("odd.legend", "a do {words}\n@ stop\n")
     listed = words.replace("\u{a0}", " ").trim()
-    expect run_command("-l odd.legend", input: "a@").stdout.lines()[0] == "1:1 →  `{listed}`"
+    expect run_with(["a do {words}", "@ stop"], "a@").stdout.lines()[0] == "1:1 →  `{listed}`"
   })
 }
 
 test "a quoted text can't pass for the top of a loop" with scenarios {
   with_tool(() => {
-    write_file("odd.legend", "\{ quote loop1: while\n@ stop\n")
-    expect run_command("-l odd.legend", input: "\{x \{@").stdout.lines()[0]
+    expect run_with(["\{ quote loop1: while", "@ stop"], "\{x \{@").stdout.lines()[0]
       == "1:1 →  `loop1: while` \{x \{"
   })
 }
 
 test "a condition can't close the parenthesis of its not" with scenarios {
   with_tool(() => {
-    write_file("odd.legend", "? test skip ahead top is ) or top is (\na do act\n@ stop\n")
-    expect run_command("-l odd.legend", input: "?a@").stdout.lines()[0]
-      == "1:1 →  if not (`top is ) or top is (`) \{"
+    lines: List<Str> = ["? test skip ahead top is ) or top is (", "a do act", "@ stop"]
+    expect run_with(lines, "?a@").stdout.lines()[0] == "1:1 →  if not (`top is ) or top is (`) \{"
   })
 }
 
@@ -92,9 +96,8 @@ test "a legend that can't be read is refused" with scenarios {
 
 test "a legend whose lines end in CR alone is refused" with scenarios {
   with_tool(() => {
-    write_file("old.legend", each("a do act\r@ stop\r", "// Mine\ra do act\r@ stop\r"))
-    expect run_command("-l old.legend", input: "a@")
-      == refusal("old.legend: line 1: a line has to end in LF or CR LF")
+    text = each("a do act\r@ stop\r", "// Mine\ra do act\r@ stop\r")
+    expect run_with([text], "a@") == refusal("my.legend: line 1: a line has to end in LF or CR LF")
   })
 }
 
@@ -210,12 +213,10 @@ const robot_grid: Str = embed "../examples/robot.grid"
 const robot_legend: Str = embed "../examples/robot.legend"
 const robot_listing: Str = embed "../examples/robot.listing"
 
-test "the examples" with scenarios {
+test "each grid in examples/ gives its listing" with scenarios {
   with_tool(() => {
-    write_file("robot.legend", robot_legend)
     expect run_command("", input: countdown_grid) == CommandResult { stdout: countdown_listing }
-    expect run_command("-l robot.legend", input: robot_grid)
-      == CommandResult { stdout: robot_listing }
+    expect run_with([robot_legend], robot_grid) == CommandResult { stdout: robot_listing }
     expect run_with([coin_legend], coin_grid) == CommandResult { stdout: coin_listing }
   })
 }
@@ -253,10 +254,12 @@ test "any kind of blank takes one cell, and is printed as it was drawn" with sce
 
 test "any kind of blank separates a legend's words" with scenarios {
   with_tool(() => {
-    write_file(
-      "my.legend",
-      "\u{a0}// Pasted\na\u{a0} do\u{a0}step\u{3000}\u{a0}forward\u{a0}\n\u{a0}\n@\u{a0}stop\n",
-    )
+    lines: List<Str> = [
+      "\u{a0}// Pasted",
+      "a\u{a0} do\u{a0}step\u{3000}\u{a0}forward\u{a0}",
+      "\u{a0}",
+      "@\u{a0}stop",
+    ]
     expected = """
       1:1 →  step forward
       1:2 →  stop
@@ -266,24 +269,16 @@ test "any kind of blank separates a legend's words" with scenarios {
       1 ..   a@
 
       """
-    expect run_command("-l my.legend", input: "a@\n") == CommandResult { stdout: expected }
+    expect run_with(lines, "a@\n") == CommandResult { stdout: expected }
   })
 }
 
 test "a no-break space can't be given a meaning" with scenarios {
   with_tool(() => {
-    write_file("my.legend", "@ stop\n\u{a0} go back\n")
-    expect run_command("-l my.legend", input: "\u{a0}@\n")
+    expect run_with(["@ stop", "\u{a0} go back"], "\u{a0}@\n")
       == refusal("my.legend: line 2: a symbol is one character, with a space after it")
   })
 }
-
-fn run_with(legend_lines: [Str], drawing: Str) -> CommandResult {
-  write_file("my.legend", legend_lines.join("\n"))
-  run_command("-l my.legend", input: drawing)
-}
-
-const arrows = "> go east\n< go west\n^ go north\nv go south"
 
 test "a symbol can mean something else for one heading" with scenarios {
   with_tool(() => {
@@ -684,7 +679,7 @@ test "a remark's symbol in a quoted text is only text" with scenarios {
   })
 }
 
-test "so it is where a path crosses it outside quotes, but not in a text that's never reached"
+test "a quoted symbol begins no remark even if a path crosses it, unless its text is never reached"
     with scenarios {
   with_tool(() => {
     lines: List<Str> = ["remarks ;", "edges stop", "; do emit", "\" quote push", arrows]
@@ -725,7 +720,7 @@ test "a path that takes a remark's prose for code gets a warning" with scenarios
   })
 }
 
-test "so does one that begins in a remark" with scenarios {
+test "a path that begins in a remark gets a warning" with scenarios {
   with_tool(() => {
     lines: List<Str> = ["remarks ;", "edges stop", "$ start east", "a do wave", "@ stop"]
     expected = """
@@ -794,7 +789,7 @@ test "a refusal names the character that can't be seen" with scenarios {
 }
 
 // A legend's tabs and line endings aren't among the characters that this refusal is about.
-test "so does that of any such character, if it's the first of several" with scenarios {
+test "a refusal names any control character, if it's the first of several" with scenarios {
   with_tool(() => {
     refused = samples.every_char().filter(symbol => model.is_refused(symbol) and symbol != '\n')
     for symbol in refused {

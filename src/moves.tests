@@ -3,7 +3,7 @@ fn arrows_after(move: Move) -> Text {
   Direction.all.map(heading => move.heading_after(heading).arrow).join("")
 }
 
-test "arrows and turns" {
+test "an arrow sets the heading, and a turn is as the pointer sees it" {
   expect arrows_after(:face(:west)) == "←←←←"
   expect arrows_after(:ahead) == "↑→↓←"
   expect arrows_after(:skip) == "↑→↓←"
@@ -12,7 +12,7 @@ test "arrows and turns" {
   expect arrows_after(:back) == "↓←↑→"
 }
 
-test "mirrors" {
+test "a mirror bounces the pointer, unless it runs along it" {
   expect arrows_after(:bounce(:rising)) == "→↑←↓"
   expect arrows_after(:bounce(:falling)) == "←↓→↑"
   expect arrows_after(:bounce(:upright)) == "↑←↓→"
