@@ -1,20 +1,14 @@
 // These tests run the real main on a simulated machine.
 import server/scenarios { CommandResult, run_command, start_command, write_file }
-import ./model
-import ./samples
 
-fn with_tool(scene: fn()) { scenarios.run(main, autostart: false, scene) }
+pub fn with_tool(scene: fn()) { scenarios.run(main, autostart: false, scene) }
 
-fn run_with(legend_lines: [Str], drawing: Str) -> CommandResult {
+pub fn run_with(legend_lines: [Str], drawing: Str) -> CommandResult {
   write_file("my.legend", legend_lines.join("\n"))
   run_command("-l my.legend", input: drawing)
 }
 
-const arrows = "> go east\n< go west\n^ go north\nv go south"
-
-fn refusal(message: Str) -> CommandResult {
-  CommandResult { exit_code: 2, stderr: "untangle: {message}\n" }
-}
+pub const arrows = "> go east\n< go west\n^ go north\nv go south"
 
 test "the grid comes from a file or from standard input" with scenarios {
   with_tool(() => {
@@ -23,20 +17,6 @@ test "the grid comes from a file or from standard input" with scenarios {
     expect from_file.exit_code == 0 and from_file.stdout.ends_with("1 ...   1.@\n")
     expect run_command("", input: "1.@") == from_file
     expect run_command("-", input: "1.@\r\n") == from_file
-  })
-}
-
-test "a grid that can't be read is refused" with scenarios {
-  with_tool(() => {
-    write_file("tab.grid", "v\n>\t@\n")
-    write_file("binary.grid", [u8(0xff)])
-    expect run_command("missing") == refusal("missing: no such file or folder")
-    expect run_command("binary.grid") == refusal("binary.grid: it isn't UTF-8 text")
-    expect run_command("tab.grid")
-      == refusal("tab.grid: 2:2: a tab or a control character can't be in a grid (U+0009)")
-    for empty in ["\n", "\n\n"] {
-      expect run_command("", input: empty) == refusal("standard input: the grid has no cells")
-    }
   })
 }
 
@@ -85,22 +65,6 @@ test "a condition can't close the parenthesis of its not" with scenarios {
   })
 }
 
-test "a legend that can't be read is refused" with scenarios {
-  with_tool(() => {
-    write_file("twice.legend", "@ stop\n@ skip\n")
-    expect run_command("-l missing", input: "@") == refusal("missing: no such file or folder")
-    expect run_command("-l twice.legend", input: "@")
-      == refusal("twice.legend: line 2: this symbol is already defined")
-  })
-}
-
-test "a legend whose lines end in CR alone is refused" with scenarios {
-  with_tool(() => {
-    text = each("a do act\r@ stop\r", "// Mine\ra do act\r@ stop\r")
-    expect run_with([text], "a@") == refusal("my.legend: line 1: a line has to end in LF or CR LF")
-  })
-}
-
 test "the listing comes first, and then the map" with scenarios {
   with_tool(() => {
     expected = """
@@ -117,90 +81,12 @@ test "the listing comes first, and then the map" with scenarios {
   })
 }
 
-test "an undefined symbol that's reached is reported once, and the rest is translated"
-    with scenarios {
-  with_tool(() => {
-    result = run_command("", input: "_1é2\nnever reached")
-    expect result.exit_code == 1
-    expect result.stderr == "untangle: 1:3: the legend doesn't define é (U+00E9)\n"
-    expect result.stdout.count("fail: undefined symbol é\n") == 2
-    expect result.stdout.contains("Map: 12 unused symbols")
-  })
-}
-
-const warnings_of_xy = """
-  untangle: 1:2: the legend doesn't define x
-  untangle: 1:3: the legend doesn't define y
-
-  """
-
-test "each reached cell with an undefined symbol gets a warning, in order" with scenarios {
-  with_tool(() => {
-    expected = """
-      1:1 →  if pop = 0 \{
-      1:2 →    fail: undefined symbol x
-             }
-      1:3 ←  fail: undefined symbol y
-
-      Map: 0 unused symbols  (X unused, . used, ~ only skipped)
-        123
-      1 ...   _xy
-
-      """
-    expect run_command("", input: "_xy\n")
-      == CommandResult { exit_code: 1, stdout: expected, stderr: warnings_of_xy }
-
-    expect run_command("", input: "|\n_xx\nz\n_ y").stderr.lines() == [
-      "untangle: 2:2: the legend doesn't define x",
-      "untangle: 2:3: the legend doesn't define x",
-      "untangle: 4:3: the legend doesn't define y",
-    ]
-  })
-}
-
-test "a warning gives the code point of a symbol outside ASCII" with scenarios {
-  with_tool(() => {
-    (symbol, code) = each(("\u{200b}", "200B"), ("о", "043E"), ("😀", "1F600"))
-    expected = """
-      1:1 →  push 1
-      1:2 →  fail: undefined symbol {symbol}
-
-      Map: 2 unused symbols  (X unused, . used, ~ only skipped)
-        1234
-      1 ..XX   1{symbol}.@
-
-      """
-    expect run_command("", input: "1{symbol}.@\n") == CommandResult {
-      exit_code: 1,
-      stdout: expected,
-      stderr: "untangle: 1:2: the legend doesn't define {symbol} (U+{code})\n",
-    }
-  })
-}
-
-test "a wrong option is refused" with scenarios {
-  with_tool(() => {
-    result = run_command("--unknown", input: "@")
-    expect result.exit_code == 2 and result.stdout == ""
-  })
-}
-
 test "a reader that goes away is reported as lost output" with scenarios {
   with_tool(() => {
     write_file("a.grid", "1.@")
     process = start_command("a.grid")
     process.close_output()
     expect process.wait_for_exit(1m) == 3
-  })
-}
-
-test "the warnings aren't lost with the listing" with scenarios {
-  with_tool(() => {
-    write_file("a.grid", "_xy")
-    process = start_command("a.grid")
-    process.close_output()
-    expect process.wait_for_exit(1m) == 3
-    expect process.stderr().starts_with("{warnings_of_xy}untangle: the output is incomplete")
   })
 }
 
@@ -270,13 +156,6 @@ test "any kind of blank separates a legend's words" with scenarios {
 
       """
     expect run_with(lines, "a@\n") == CommandResult { stdout: expected }
-  })
-}
-
-test "a no-break space can't be given a meaning" with scenarios {
-  with_tool(() => {
-    expect run_with(["@ stop", "\u{a0} go back"], "\u{a0}@\n")
-      == refusal("my.legend: line 2: a symbol is one character, with a space after it")
   })
 }
 
@@ -368,13 +247,6 @@ test "a skip or a text ends at an edge that stops" with scenarios {
   })
 }
 
-test "a second line for the edges is refused" with scenarios {
-  with_tool(() => {
-    expect run_with(["edges stop", "@ heading east stop", "@ stop", "edges stop"], "@\n")
-      == refusal("my.legend: line 4: the edges are already set")
-  })
-}
-
 test "a die picks one of four directions" with scenarios {
   with_tool(() => {
     lines: List<Str> = [
@@ -448,61 +320,6 @@ test "a choice can turn or skip off the edge" with scenarios {
 
       """
     expect run_with(lines, "b%a\n a\n") == CommandResult { stdout: expected }
-  })
-}
-
-test "a cell that's undefined for two headings gets one warning" with scenarios {
-  with_tool(() => {
-    lines: List<Str> = [
-      arrows,
-      "? choose north,south,east toss",
-      "- heading east go ahead",
-      "- heading west go ahead",
-      "@ stop",
-      "S start east",
-    ]
-    expected = """
-      2:2 →  choice := toss
-             if choice = north \{
-      2:3 ↓    fail: undefined symbol -
-             }
-             if choice = south \{
-      2:3 ↑    fail: undefined symbol -
-             }
-      2:4 →  stop
-
-      Map: 0 unused symbols  (X unused, . used, ~ only skipped)
-        1234
-      1  ..     >v
-      2 ....   S?-@
-      3  ..     >^
-
-      """
-    expect run_with(lines, " >v\nS?-@\n >^\n") == CommandResult {
-      exit_code: 1,
-      stdout: expected,
-      stderr: "untangle: 2:3: the legend doesn't define - heading north or south\n",
-    }
-  })
-}
-
-test "a choice that repeats a move is refused" with scenarios {
-  with_tool(() => {
-    expect run_with(["@ stop", "? choose left,right,left toss"], "@\n")
-      == refusal("my.legend: line 2: a choice's moves have to be different")
-  })
-}
-
-test "a wrong line for remarks is refused, and so is a second one" with scenarios {
-  with_tool(() => {
-    expected = "expected one character, the symbol that begins a remark"
-    expect run_with(["@ stop", "remarks ;;"], "@\n") == refusal("my.legend: line 2: {expected}")
-    expect run_with(["@ stop", "// no symbol follows", "remarks"], "@\n")
-      == refusal("my.legend: line 3: {expected}")
-    expect run_with(["remarks ; too", "@ stop"], "@\n")
-      == refusal("my.legend: line 1: expected the end of the line")
-    expect run_with(["remarks ;", "@ stop", "remarks ;"], "@\n")
-      == refusal("my.legend: line 3: the symbol for remarks is already set")
   })
 }
 
@@ -699,62 +516,6 @@ test "a quoted symbol begins no remark even if a path crosses it, unless its tex
   })
 }
 
-test "a path that takes a remark's prose for code gets a warning" with scenarios {
-  with_tool(() => {
-    expected = """
-      1:1 →  push 1
-      2:6 ↓  swap
-      3:6 ↓  print number
-      4:6 ↓  stop
-
-      Map: 0 unused symbols  (X unused, . used, ~ only skipped)
-        1234567890
-      1 ......       1    v
-      2      .       ; it swaps
-      3      .            .
-      4      .            @
-
-      """
-    expect run_with([legend.default_text, "remarks ;"], "1    v\n; it swaps\n     .\n     @\n")
-      == CommandResult { stdout: expected, stderr: "untangle: 2:6: a path runs into a remark\n" }
-  })
-}
-
-test "a path that begins in a remark gets a warning" with scenarios {
-  with_tool(() => {
-    lines: List<Str> = ["remarks ;", "edges stop", "$ start east", "a do wave", "@ stop"]
-    expected = """
-      1:14 →  stop: off the edge
-
-      Map: 3 unused symbols  (X unused, . used, ~ only skipped)
-        1234567890123
-      1             .   ; paid in US$
-      2 XXX             $a@
-
-      """
-    expect run_with(lines, "; paid in US$\n$a@\n")
-      == CommandResult { stdout: expected, stderr: "untangle: 1:13: a path runs into a remark\n" }
-  })
-}
-
-test "a remark gets one warning, which isn't for its own symbol or a blank" with scenarios {
-  with_tool(() => {
-    expected = """
-      1:1 →  wave
-      1:2 →  emit
-      1:4 →  wave
-      1:5 →  stop
-
-      Map: 0 unused symbols  (X unused, . used, ~ only skipped)
-        123456789
-      1 .....       a; a@ aaa
-
-      """
-    expect run_with(["remarks ;", "; do emit", "a do wave", "@ stop"], "a; a@ aaa\n")
-      == CommandResult { stdout: expected, stderr: "untangle: 1:4: a path runs into a remark\n" }
-  })
-}
-
 test "a private-use character is a symbol like any other" with scenarios {
   with_tool(() => {
     (wave, text, unknown) = ("\u{10fe80}", "\u{10feff}", "\u{10fea0}")
@@ -776,33 +537,6 @@ test "a private-use character is a symbol like any other" with scenarios {
         stdout: expected,
         stderr: "untangle: 1:5: the legend doesn't define {unknown} (U+10FEA0)\n",
       }
-  })
-}
-
-test "a refusal names the character that can't be seen" with scenarios {
-  with_tool(() => {
-    expect run_with(["remarks ;", "1 do push 1", "@ stop"], "1@ ; hi\u{200f}\n")
-      == refusal("standard input: 1:8: a tab or a control character can't be in a grid (U+200F)")
-    expect run_with(["@ stop", "a do ring\u{7} twice\u{200e}"], "@\n")
-      == refusal("my.legend: line 2: a control character can't be in a legend (U+0007)")
-  })
-}
-
-// A legend's tabs and line endings aren't among the characters that this refusal is about.
-test "a refusal names any control character, if it's the first of several" with scenarios {
-  with_tool(() => {
-    refused = samples.every_char().filter(symbol => model.is_refused(symbol) and symbol != '\n')
-    for symbol in refused {
-      ending = "({model.code_point_of(symbol)})"
-      expect run_command("", input: "@\né{symbol}\u{1b}\n\u{7}")
-        == refusal("standard input: 2:2: a tab or a control character can't be in a grid {ending}")
-
-      if symbol is '\t'..='\r' | '\u{85}' | '\u{2028}' | '\u{2029}' { continue }
-      for line in ["{symbol} do a\u{1b}", "\r\té\tdo\u{a0}a{symbol}\u{1b} \u{7}"] {
-        expect run_with(["// \u{7}", line, "\u{7}"], "@")
-          == refusal("my.legend: line 2: a control character can't be in a legend {ending}")
-      }
-    }
   })
 }
 
