@@ -60,26 +60,27 @@ timeout 30 "$PROGRAM" sparse.grid > out
 expect_lines 1 'Map: 300,000 unused'
 
 # The start is the last of many short rows, and the pointer goes up through them all.
-printf 'edges stop\nS start north\n" quote say\n? choose north,south,skip,ahead toss\n' > new.legend
+printf 'edges stop\nS start north\n" quote say\n? choose north,south,skip,ahead toss\n' \
+  > edge.legend
 { printf '  '; repeat x 300000; repeat '\n' 300000; echo ' S'; } > sparse.grid
-timeout 30 "$PROGRAM" sparse.grid --legend new.legend > out
+timeout 30 "$PROGRAM" sparse.grid --legend edge.legend > out
 expect_lines 1 '0:2 ↑  stop: off the edge'
 
-{ printf '"'; repeat x 1000000; echo; } | "$PROGRAM" --legend new.legend > out
+{ printf '"'; repeat x 1000000; echo; } | "$PROGRAM" --legend edge.legend > out
 expect_lines 1 '1:1000002 →  stop: off the edge'
 
 # Each choice can leave above or below, and the last two share the place at the end of the row.
-{ repeat '?' 100000; echo; } | "$PROGRAM" --legend new.legend > out
+{ repeat '?' 100000; echo; } | "$PROGRAM" --legend edge.legend > out
 expect_lines 100000 'choice := toss'
 expect_lines 300000 'choice = '
 expect_lines 200001 'stop: off the edge'
 expect_lines 1 'Map: 0 unused'
 
 # Each é is reached from above and from below, and means something only for another heading.
-printf 'T choose ahead,south,north toss\né heading east stop\n' > comb.legend
+printf 'T choose ahead,south,north toss\né heading east stop\n' > heading.legend
 { repeat T 50000; echo; repeat é 50000; echo; } > comb.grid
 code=0
-"$PROGRAM" comb.grid --legend comb.legend > out 2> err || code=$?
+"$PROGRAM" comb.grid --legend heading.legend > out 2> err || code=$?
 [ "$code" = 1 ]
 seq 50000 | sed "s/.*/untangle: 2:&: the legend doesn't define é (U+00E9) heading north or south/" \
   | cmp - err
@@ -98,7 +99,7 @@ done
 echo 'untangle: 1:3: a path runs into a remark' | cmp - x.err
 
 # The pointer goes up through a remark on each of many rows, and each gets its warning, in order.
-printf 'remarks ;\nedges stop\nS start north\nx go ahead\n' > remarks.legend
+printf 'remarks ;\nedges stop\nS start north\nx go ahead\n' > upward.legend
 { repeat ';x\n' 300000; echo ' S'; } > sparse.grid
-timeout 30 "$PROGRAM" sparse.grid --legend remarks.legend > out 2> err
+timeout 30 "$PROGRAM" sparse.grid --legend upward.legend > out 2> err
 seq 300000 | sed 's/.*/untangle: &:2: a path runs into a remark/' | cmp - err
