@@ -28,36 +28,52 @@ pub type Legend {
 
 pub const default_text: Str = embed "default.legend"
 
-pub table Mistake   | message: Str {
-  unprintable       | "a control character can't be in a legend"
-  line_end          | "a line has to end in LF or CR LF"
-  long_symbol       | "a symbol is one character, with a space after it"
-  repeated          | "this symbol is already defined"
-  repeated_heading  | "this symbol is already defined for that heading"
-  repeated_edges    | "the edges are already set"
-  unknown_edges     | "expected stop or wrap"
-  repeated_remarks  | "the symbol for remarks is already set"
-  no_remark_symbol  | "expected one character, the symbol that begins a remark"
-  unknown_kind      | "expected go, mirror, skip, test, choose, quote, do, stop, start or heading"
-  misplaced         | "a heading can't be followed by start or another heading"
-  unknown_direction | "expected north, east, south or west"
-  unknown_move      | "expected north, east, south, west, left, right, back, ahead or skip"
-  too_few_moves     | "expected two or more moves, joined by commas without spaces"
-  repeated_move     | "a choice's moves have to be different"
-  unknown_mirror    | "expected a mirror's shape: / \\ | or -"
-  missing_words     | "expected the words to show in the listing"
-  extra_words       | "expected the end of the line"
+pub type Mistake =
+  | unprintable(Char)
+  | line_end
+  | long_symbol
+  | repeated
+  | repeated_heading
+  | repeated_edges
+  | unknown_edges
+  | repeated_remarks
+  | no_remark_symbol
+  | unknown_kind
+  | misplaced
+  | unknown_direction
+  | unknown_move
+  | too_few_moves
+  | repeated_move
+  | unknown_mirror
+  | missing_words
+  | extra_words
+
+fn Mistake.message(self) -> Text {
+  match self {
+    :unprintable(symbol) => "a control character can't be in a legend ({grid.code_point(symbol)})"
+    :line_end => "a line has to end in LF or CR LF"
+    :long_symbol => "a symbol is one character, with a space after it"
+    :repeated => "this symbol is already defined"
+    :repeated_heading => "this symbol is already defined for that heading"
+    :repeated_edges => "the edges are already set"
+    :unknown_edges => "expected stop or wrap"
+    :repeated_remarks => "the symbol for remarks is already set"
+    :no_remark_symbol => "expected one character, the symbol that begins a remark"
+    :unknown_kind => "expected go, mirror, skip, test, choose, quote, do, stop, start or heading"
+    :misplaced => "a heading can't be followed by start or another heading"
+    :unknown_direction => "expected north, east, south or west"
+    :unknown_move => "expected north, east, south, west, left, right, back, ahead or skip"
+    :too_few_moves => "expected two or more moves, joined by commas without spaces"
+    :repeated_move => "a choice's moves have to be different"
+    :unknown_mirror => "expected a mirror's shape: / \\ | or -"
+    :missing_words => "expected the words to show in the listing"
+    :extra_words => "expected the end of the line"
+  }
 }
 
-// `control` is the character that makes a line unprintable.
-pub data BadLine { number: Int, mistake: Mistake, control: Char? = none }
+pub data BadLine { number: Int, mistake: Mistake }
 
-data ControlCharacter { symbol: Char }
-
-pub fn BadLine.message(self) -> Text {
-  ending: Text = if @control is some(symbol) { " ({grid.code_point(symbol)})" } else { "" }
-  "line {@number}: {@mistake.message}{ending}"
-}
+pub fn BadLine.message(self) -> Text { "line {@number}: {@mistake.message()}" }
 
 pub fn Legend.meaning_of(self, symbol: Char, heading: Direction) -> Meaning {
   if grid.is_blank(symbol) { return :go(:ahead) }
@@ -88,16 +104,8 @@ pub fn parse(text: Str) -> Legend {
 
   var legend = Legend {}
   for index, line in text.lines() {
-    number = index + 1
-    legend.add_line(with_plain_spaces(line)) catch failure {
-      match failure {
-        Mistake(mistake) => fail BadLine { number, mistake }
-        ControlCharacter(found) => fail BadLine {
-          number,
-          mistake: :unprintable,
-          control: found.symbol,
-        }
-      }
+    legend.add_line(with_plain_spaces(line)) catch mistake {
+      fail BadLine { number: index + 1, mistake }
     }
   }
 
@@ -117,7 +125,7 @@ fn Legend.add_line(edit self, line: Str) {
   if first.starts_with("//") { return }
   for word in words {
     for symbol in word.chars {
-      if grid.is_control(symbol) { fail ControlCharacter { symbol } }
+      if grid.is_control(symbol) { fail Mistake.unprintable(symbol) }
     }
   }
 

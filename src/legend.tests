@@ -49,7 +49,6 @@ test "a start is a symbol's plain line, and crossing it does nothing" {
   expect parse("a start north\n{each("a stop", "a start north")}") fails BadLine {
     number: 2,
     mistake: :repeated,
-    control: none,
   }
 }
 
@@ -59,7 +58,6 @@ test "the edges wrap unless a line says that they stop, and there's one such lin
   expect parse("edges {each("stop", "wrap")}\n@ stop\nedges {each("stop", "wrap")}") fails BadLine {
     number: 3,
     mistake: :repeated_edges,
-    control: none,
   }
 }
 
@@ -80,14 +78,13 @@ test "there's one line for remarks at most" {
   expect parse("remarks ;\n@ stop\nremarks {each(";", "%")}") fails BadLine {
     number: 3,
     mistake: :repeated_remarks,
-    control: none,
   }
 }
 
 test "a symbol has one line for each heading" {
   expect parse(
     "a heading east stop\nb heading east stop\na stop\na heading east stop"
-  ) fails BadLine { number: 4, mistake: :repeated_heading, control: none }
+  ) fails BadLine { number: 4, mistake: :repeated_heading }
 }
 
 test "the space separators are blanks, and no other character is" {
@@ -150,7 +147,7 @@ test "a character that only looks like a blank is a symbol, or part of a word" {
 
 test "a mistake is reported with its line" {
   cases: List<(Str, Mistake)> = [
-    ("a do \u{1b}[2J", :unprintable),
+    ("a do \u{1b}[2J", :unprintable('\u{1b}')),
     ("ab stop", :long_symbol),
     ("@ skip", :repeated),
     ("a", :unknown_kind),
@@ -182,7 +179,7 @@ test "a mistake is reported with its line" {
     ("remarks ;;", :no_remark_symbol),
     ("remarks //", :no_remark_symbol),
     ("remarks e\u{301}", :no_remark_symbol),
-    ("remarks \u{1b}", :unprintable),
+    ("remarks \u{1b}", :unprintable('\u{1b}')),
     ("remarks ; %", :extra_words),
     ("remarks ; // mine", :extra_words),
     ("remarks;", :long_symbol),
@@ -204,8 +201,7 @@ test "a mistake is reported with its line" {
   ]
 
   for (line, mistake) in cases {
-    control: Char? = if mistake is :unprintable { '\u{1b}' } else { none }
-    expect parse("@ stop\n\n{line}\n") fails BadLine { number: 3, mistake, control }
+    expect parse("@ stop\n\n{line}\n") fails BadLine { number: 3, mistake }
   }
 }
 
