@@ -25,6 +25,10 @@ pub type Legend {
   edges: Edges? = none,
   remark_symbol: Char? = none,
 }
+  // A blank is neither a start nor the symbol for remarks. The proof that all blanks are alike
+  // rests on this.
+  claim every symbol, _ in @starts { not grid.is_blank(symbol) }
+  claim if @remark_symbol is some(symbol) { not grid.is_blank(symbol) }
 
 pub const default_text: Str = embed "default.legend"
 
@@ -83,14 +87,9 @@ pub fn Legend.meaning_of(self, symbol: Char, heading: Direction) -> Meaning {
 pub fn Legend.wraps(self) -> Bool { @edges != :stop }
 
 // It's none unless this is a start symbol.
-pub fn Legend.start_heading(self, symbol: Char) -> Direction? {
-  if grid.is_blank(symbol) { return none }
-  @starts.get(symbol)
-}
+pub fn Legend.start_heading(self, symbol: Char) -> Direction? { @starts.get(symbol) }
 
-pub fn Legend.is_remark_symbol(self, symbol: Char) -> Bool {
-  @remark_symbol == symbol and not grid.is_blank(symbol)
-}
+pub fn Legend.is_remark_symbol(self, symbol: Char) -> Bool { @remark_symbol == symbol }
 
 pub spec fn Legend.without_remarks(self) -> Legend { Legend { ..self, remark_symbol: none } }
 
@@ -132,7 +131,7 @@ fn Legend.add_line(edit self, line: Str) {
   if first == "edges" { return @set_edges(words[1..]) }
   if first == "remarks" { return @set_remark_symbol(words[1..]) }
 
-  [symbol] = first.char_list() else fail Mistake.long_symbol
+  symbol = parse_symbol(first) else fail Mistake.long_symbol
   if words.get(1) == "heading" {
     @define_headed(symbol, words[2..])
   } else {
@@ -150,12 +149,14 @@ fn Legend.set_edges(edit self, words: [Str]) {
 fn Legend.set_remark_symbol(edit self, words: [Str]) {
   if @remark_symbol is not none { fail Mistake.repeated_remarks }
   word = words.first() else fail Mistake.no_remark_symbol
-  [symbol] = word.char_list() else fail Mistake.no_remark_symbol
+  symbol = parse_symbol(word) else fail Mistake.no_remark_symbol
   if words.size > 1 { fail Mistake.extra_words }
   @remark_symbol = symbol
 }
 
 fn Legend.define_plain(edit self, symbol: Char, words: [Str]) {
+  proved require not grid.is_blank(symbol)
+
   if @plain.has(symbol) { fail Mistake.repeated }
   @plain[symbol] = match words {
     ["start", direction] => {
@@ -176,6 +177,13 @@ fn Legend.define_headed(edit self, symbol: Char, words: [Str]) {
 }
 
 fn is_line_end(c: Char) -> Bool { c is '\n'..='\r' | '\u{85}' | '\u{2028}' | '\u{2029}' }
+
+// Blanks separate a line's words, so no word is one. The prover can't see that, and Legend's claims
+// need it.
+fn parse_symbol(word: Str) -> Char? {
+  [symbol] = word.char_list() else return none
+  if grid.is_blank(symbol) { none } else { symbol }
+}
 
 fn parse_meaning(words: [Str]) -> Meaning {
   match words {
