@@ -181,7 +181,7 @@ Proved, for every grid and legend, once they've been read:
 - Arrows, turns, mirrors, skips and edges send the pointer where geometry says, and a test makes its
   first move when its condition holds.
 - With `edges stop`, no path, skip or text comes back in at the opposite edge, and each place
-  outside the grid is one step (src/edges.stet).
+  outside the grid is one step (src/edges_proofs.stet).
 - A symbol inside quotes never turns, tests or stops the pointer.
 - Tracing finds exactly the steps that can be reached, with both outcomes of every test and every
   move of every choice, and finds each once.
@@ -194,9 +194,9 @@ Proved, for every grid and legend, once they've been read:
   of `X`s.
 - A remark begins at its row's first remark symbol that no path reads inside quotes.
 - Naming a symbol for remarks changes neither the paths, what each step does, nor which cells are
-  reached and undefined. On the map, it only blanks the `X`s in remarks (src/remarks.stet).
+  reached and undefined. On the map, it only blanks the `X`s in remarks (src/remarks_proofs.stet).
 - Swapping one kind of blank for another in a grid changes no path and no mark, and so neither the
-  count nor the exit code (src/blanks.stet).
+  count nor the exit code (src/blanks_proofs.stet).
 - There's one warning for each reached cell with an undefined symbol, in order of row and then
   column. Then there's one for each remark whose prose a path lands on, for its leftmost such cell,
   in order of row. There are no others. Each is sent to standard error, even if the listing or an

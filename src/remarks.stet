@@ -1,8 +1,7 @@
-// Finds the remarks and where paths run into them, and proves that remarks change no path.
+// Finds the remarks, and where paths run into them.
 import ./grid { Cell, is_blank }
 import ./pointer { Program, Step }
 import ./tracing { Trace }
-import ./usage
 
 fn has_remark_symbol(program: Program, cell: Cell) -> Bool {
   program.grid.has(cell) and program.legend.is_remark_symbol(program.grid.symbol_at(cell))
@@ -138,50 +137,4 @@ pub proof fn no_prose_is_obeyed_silently(traced: Trace, path: [Step], warned: [C
   }
 
   tracing.has_every_path(traced, path)
-}
-
-pub spec fn differ_only_in_remarks(a: Program, b: Program) -> Bool {
-  identical(a.grid, b.grid) and identical(a.legend.without_remarks(), b.legend.without_remarks())
-}
-
-// The same steps are reached, and they mean the same and lead the same ways. The exit code, and
-// the warnings about undefined symbols, follow from those.
-pub proof fn remarks_change_no_path(a: Trace, b: Trace) {
-  require differ_only_in_remarks(a.program, b.program)
-  claim a.steps[0] == b.steps[0]
-  claim every step: Step { a.steps.has(step) == b.steps.has(step) }
-  claim every step: Step { a.program.meaning_at(step) == b.program.meaning_at(step) }
-  claim every step: Step, outcome: Int, next: Step {
-    a.program.goes_to(step, outcome, next) == b.program.goes_to(step, outcome, next)
-  }
-
-  is_reached_in_both(a, b, a.steps.size)
-  is_reached_in_both(b, a, b.steps.size)
-}
-
-// Remarks never hide a path, or dead code that's outside them.
-pub proof fn remarks_only_hide_their_own_xs(plain: Trace, remarked: Trace, cell: Cell) {
-  require identical(plain.program.grid, remarked.program.grid)
-  require identical(plain.program.legend, remarked.program.legend.without_remarks())
-  claim usage.mark_for(remarked, cell)
-    == if usage.mark_for(plain, cell) == 'X' and is_in_remark(remarked, cell) {
-      ' '
-    } else {
-      usage.mark_for(plain, cell)
-    }
-
-  remarks_change_no_path(plain, remarked)
-}
-
-proof fn is_reached_in_both(a: Trace, b: Trace, count: Size) {
-  require differ_only_in_remarks(a.program, b.program), count <= a.steps.size
-  claim every i in 0..count { b.steps.has(a.steps[i]) }
-
-  if count > 1 {
-    is_reached_in_both(a, b, count - 1)
-    step = a.steps[count - 1]
-    prove every earlier in 0..count - 1 {
-      if a.program.leads_to(a.steps[earlier], step) { b.program.leads_to(a.steps[earlier], step) }
-    }
-  }
 }

@@ -105,6 +105,27 @@ pub proof fn has_every_path(traced: Trace, path: [Step]) {
   if path.size > 1 { has_every_path(traced, path[..path.size - 1]) }
 }
 
+// What holds of the first step, and passes from each step to the next, holds of them all.
+pub proof fn holds_of_every_step(traced: Trace, holds: fn(Step) -> Bool) {
+  require holds(traced.steps[0]), is_passed_on(traced.program, holds)
+  claim every step in traced.steps { holds(step) }
+
+  holds_of_first_steps(traced, holds, traced.steps.size)
+}
+
+spec fn is_passed_on(program: Program, holds: fn(Step) -> Bool) -> Bool {
+  every from: Step, to: Step {
+    if holds(from) and program.leads_to(from, to) { holds(to) }
+  }
+}
+
+proof fn holds_of_first_steps(traced: Trace, holds: fn(Step) -> Bool, count: Size) {
+  require holds(traced.steps[0]), is_passed_on(traced.program, holds), count <= traced.steps.size
+  claim every i in 0..count { holds(traced.steps[i]) }
+
+  if count > 1 { holds_of_first_steps(traced, holds, count - 1) }
+}
+
 pub fn Trace.has(self, step: Step) -> Bool {
   claim result == @steps.has(step)
 

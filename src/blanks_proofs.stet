@@ -31,8 +31,8 @@ pub proof fn blanks_are_alike(a: Trace, b: Trace) {
 
   claim every cell: Cell { usage.mark_for(a, cell) == usage.mark_for(b, cell) }
 
-  is_reached_in_both(a, b, a.steps.size)
-  is_reached_in_both(b, a, b.steps.size)
+  has_steps_of(a, b)
+  has_steps_of(b, a)
   has_same_remarks(a, b)
 }
 
@@ -56,19 +56,17 @@ proof fn goes_alike(a: Program, b: Program, from: Step, to: Step) {
   claim if a.leads_to(from, to) { b.leads_to(from, to) and has_no_blank_quote(to) }
 }
 
-proof fn is_reached_in_both(a: Trace, b: Trace, count: Size) {
-  require differ_only_in_blanks(a.program, b.program), count <= a.steps.size
-  claim every i in 0..count { b.steps.has(a.steps[i]) and has_no_blank_quote(a.steps[i]) }
+proof fn has_steps_of(a: Trace, b: Trace) {
+  require differ_only_in_blanks(a.program, b.program)
+  claim every step in a.steps { b.steps.has(step) and has_no_blank_quote(step) }
 
-  if count > 1 {
-    is_reached_in_both(a, b, count - 1)
-    step = a.steps[count - 1]
-    prove every earlier in 0..count - 1 {
-      if a.program.leads_to(a.steps[earlier], step) {
-        b.steps.has(step) and has_no_blank_quote(step)
-      }
-    } by {
-      goes_alike(a.program, b.program, a.steps[earlier], step)
+  prove every from: Step, to: Step {
+    if has_no_blank_quote(from) and a.program.leads_to(from, to) {
+      b.program.leads_to(from, to) and has_no_blank_quote(to)
     }
+  } by {
+    goes_alike(a.program, b.program, from, to)
   }
+
+  tracing.holds_of_every_step(a, step => b.steps.has(step) and has_no_blank_quote(step))
 }
