@@ -5,6 +5,7 @@ import ./choices
 import ./flow
 import ./listing
 import ./pointer { Program }
+import ./remarks
 import ./tracing
 import ./usage
 import ./warnings
@@ -43,11 +44,12 @@ pub fn translate(take program: Program) -> Translation {
   claim warnings.are_warnings_of(tracing.follow(old program), result.warnings)
 
   traced = tracing.follow(program)
+  remark_columns = remarks.first_columns(traced)
   undefined = warnings.undefined_cells(traced)
   Translation {
     listing: listing.write(choices.add_tests(traced, flow.of_trace(traced))),
-    map: usage.draw_map(traced),
-    warnings: warnings.write(traced, undefined),
+    map: usage.draw_map(traced, remark_columns),
+    warnings: warnings.write(traced, undefined, remark_columns),
     reaches_undefined: not undefined.is_empty(),
   }
 }

@@ -149,14 +149,14 @@ fn row_marks(usage: Usage, drawn: Grid, row: Size, end: Size, remark_column: Siz
   marks
 }
 
-pub fn draw_map(traced: Trace) -> Text {
+pub fn draw_map(traced: Trace, remark_columns: [Size]) -> Text {
+  proved require remarks.are_first_columns(traced, remark_columns)
   claim is_map_of(traced, result)
   claim never panics
 
   drawn = traced.program.grid
   usage = survey(traced)
   ends = row_ends(usage, drawn)
-  remark_columns = remarks.first_columns(traced)
   var lines = "", unused_count = 0
   for row in 0..drawn.height() {
     invariant lines == lines_above(traced, row) and unused_count == unused_above(traced, row)

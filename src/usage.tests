@@ -2,7 +2,9 @@ import ./legend
 import ./samples { program_of }
 import ./tracing
 
-fn map_of(drawing: Str) -> Text { draw_map(tracing.follow(program_of(drawing))) }
+fn map_for(traced: Trace) -> Text { draw_map(traced, remarks.first_columns(traced)) }
+
+fn map_of(drawing: Str) -> Text { map_for(tracing.follow(program_of(drawing))) }
 
 test "the map marks used, skipped and unused cells" {
   expect map_of("1#2v  a café\n\n@ .|\n   @").lines() == [
@@ -37,7 +39,7 @@ test "row numbers line up" {
 fn marks_with_remarks(drawing: Str) -> List<Text> {
   traced = tracing.follow(program_of(drawing, legend.default_text + "remarks ;\n; do ring"))
   width = traced.program.grid.width
-  draw_map(traced).lines()[2..].map(line => "{line.pad_end(80)[2..2 + width].trim_end()}")
+  map_for(traced).lines()[2..].map(line => "{line.pad_end(80)[2..2 + width].trim_end()}")
 }
 
 test marks_with_remarks {

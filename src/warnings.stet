@@ -3,6 +3,7 @@
 import ./grid { Cell, code_point }
 import ./moves { Direction }
 import ./pointer { Step }
+import ./prose
 import ./remarks
 import ./tracing { Trace }
 
@@ -40,18 +41,19 @@ spec fn are_undefined_cells(traced: Trace, cells: [Cell]) -> Bool {
 
 spec fn are_remark_warnings_of(traced: Trace, warnings: [Text]) -> Bool {
   any cells: List<Cell> {
-    remarks.are_first_landings(traced, cells)
+    prose.are_first_landings(traced, cells)
       and warnings.size == cells.size
       and every i, cell in cells { warnings[i] == remark_warning_at(cell) }
   }
 }
 
-pub fn write(traced: Trace, undefined: [Cell]) -> List<Text> {
+pub fn write(traced: Trace, undefined: [Cell], remark_columns: [Size]) -> List<Text> {
   proved require are_undefined_cells(traced, undefined)
+  proved require remarks.are_first_columns(traced, remark_columns)
   claim are_warnings_of(traced, result)
 
   of_symbols = undefined.map(cell => symbol_warning_at(traced, cell))
-  of_remarks = remarks.first_landings(traced).map(cell => remark_warning_at(cell))
+  of_remarks = prose.first_landings(traced, remark_columns).map(cell => remark_warning_at(cell))
   prove are_symbol_warnings_of(traced, of_symbols) and are_remark_warnings_of(traced, of_remarks)
   warnings = of_symbols + of_remarks
   prove are_remark_warnings_of(traced, warnings[undefined.size..])
