@@ -3,7 +3,7 @@ import ./structure { Condition }
 
 fn when(node: Size, is_negated: Bool = false) -> Condition { Condition { node, is_negated } }
 
-test "a choice has to have each branch on its own side" {
+test "an if has to have each branch on its own side" {
   nodes = flow_of([[1], [2, 3], [4], [4], []])
   branches: List<Line> = [:statement(2), :open_else, :statement(3), :close, :statement(4)]
   expect is_right([Line.open_if(when(1))] + branches, nodes)

@@ -13,24 +13,24 @@ pub fn add_tests(traced: Trace, take nodes: List<Node>) -> List<Node> {
   claim flow.is_graph(result) and has_tests_for(traced.program, old nodes, result)
   claim never panics
 
-  spec drawn = nodes
-  drawn_count = nodes.size
-  for source in 0..drawn_count {
-    invariant drawn_count <= nodes.size
+  spec original = nodes
+  original_count = nodes.size
+  for source in 0..original_count {
+    invariant original_count <= nodes.size
     invariant every done in 0..source {
-      is_kept(traced.program, nodes, drawn_count, drawn[done], nodes[done])
+      is_kept(traced.program, nodes, original_count, original[done], nodes[done])
     }
 
-    invariant every later in source..drawn_count { nodes[later] == drawn[later] }
-    invariant every added in drawn_count..nodes.size { tests_choice(nodes, nodes[added]) }
+    invariant every later in source..original_count { nodes[later] == original[later] }
+    invariant every added in original_count..nodes.size { tests_choice(nodes, nodes[added]) }
 
     if nodes[source].next.size < 2 { continue }
     values = values_at(traced.program, nodes[source]) else continue
     targets = copy nodes[source].next
     spec before = nodes
-    first = chains.add(edit nodes, proof_only(drawn_count), values, targets)
+    first = chains.add(edit nodes, proof_only(original_count), values, targets)
     nodes[source].next = [first]
-    proof chains.picks_are_kept(before, nodes, drawn_count)
+    proof chains.picks_are_kept(before, nodes, original_count)
   }
 
   nodes

@@ -59,8 +59,8 @@ pub spec fn after(lines: [Line], point: Int, holds: Bool) -> Int? {
   (at, is_start) = (point / 2, point % 2 == 0)
   match try lines.get(at) {
     :statement(_) | :open_loop(_) | :open_block(_) => start_of(at + 1)
-    :jump(jump) => landing(lines, at, jump)
-    :jump_if(_, jump) if not is_start => landing(lines, at, jump)
+    :jump(jump) => after_jump(lines, at, jump)
+    :jump_if(_, jump) if not is_start => after_jump(lines, at, jump)
     :jump_if(test, _) => if holds != test.is_negated { middle_of(at) } else { start_of(at + 1) }
 
     // The branch above has run to its end, so this one is passed over.
@@ -78,7 +78,7 @@ pub spec fn after(lines: [Line], point: Int, holds: Bool) -> Int? {
   }
 }
 
-spec fn landing(lines: [Line], at: Int, jump: Jump) -> Int? {
+spec fn after_jump(lines: [Line], at: Int, jump: Jump) -> Int? {
   target = try target_of(lines, at, jump.label())
   if jump is :break_from(_) { return middle_of(try closer_of(lines, target)) }
   if lines.get(target)?.is_loop() == true { start_of(target) } else { none }

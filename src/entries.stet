@@ -16,33 +16,33 @@ pub fn merge(take nodes: List<Node>) -> List<Node> {
   proved require flow.is_graph(nodes)
   claim flow.is_graph(result) and is_merge_of(old nodes, result)
 
-  spec drawn = nodes
-  drawn_count = nodes.size
-  var detours = List<Detour?>.filled(drawn_count, none)
+  spec original = nodes
+  original_count = nodes.size
+  var detours = List<Detour?>.filled(original_count, none)
   for found in loops.find(nodes).loops {
     if found.entries.size <= 1 { continue }
     values = List.filled_by(found.entries.size, index => Value.entry(index + 1))
-    top = chains.add(edit nodes, proof_only(drawn_count), values, found.entries)
+    top = chains.add(edit nodes, proof_only(original_count), values, found.entries)
     for index, entry in found.entries { detours[entry] = Detour { top, number: index + 1 } }
   }
 
-  for source in 0..drawn_count {
+  for source in 0..original_count {
     // The graph does the same after each edge that's rerouted.
-    invariant is_merge_of(drawn, nodes)
+    invariant is_merge_of(original, nodes)
 
     for outcome in 0..nodes[source].next.size {
-      invariant flow.is_graph(nodes) and is_merge_of(drawn, nodes)
-      invariant are_detours(nodes, drawn_count, detours)
-      invariant every later in source + 1..drawn_count { nodes[later] == drawn[later] }
-      invariant every later in outcome..drawn[source].next.size {
-        nodes[source].next[later] == drawn[source].next[later]
+      invariant flow.is_graph(nodes) and is_merge_of(original, nodes)
+      invariant are_detours(nodes, original_count, detours)
+      invariant every later in source + 1..original_count { nodes[later] == original[later] }
+      invariant every later in outcome..original[source].next.size {
+        nodes[source].next[later] == original[source].next[later]
       }
 
       Detour { top, number } = detours[nodes[source].next[outcome]] else continue
       spec before = nodes
       nodes[source].next[outcome] = nodes.size
       nodes.push(Node { text: "entry := {number}", next: [top], variable: :sets(:entry(number)) })
-      proof chains.picks_are_kept(before, nodes, drawn_count)
+      proof chains.picks_are_kept(before, nodes, original_count)
     }
   }
 

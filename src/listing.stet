@@ -11,11 +11,11 @@ import ./wording
 // Deeper lines are indented no further, or a tangled grid's listing would be mostly spaces.
 const deepest_indent = 40
 
-pub fn write(take drawn: List<Node>) -> Text {
-  proved require flow.is_graph(drawn)
-  claim is_listing_of(old drawn, result)
+pub fn write(take original: List<Node>) -> Text {
+  proved require flow.is_graph(original)
+  claim is_listing_of(old original, result)
 
-  nodes = entries.merge(drawn)
+  nodes = entries.merge(original)
   lines = structure.arrange(nodes)
   print(lines, nodes)
 }

@@ -110,14 +110,14 @@ fn damaged(edit rng: random.Rng, take lines: List<Line>) -> List<Line> {
 
 // The proofs take control.stet's word for what lines mean. This would show if it were too lenient.
 test "damaged lines that pass the check still read as their graph" (seed: u32) {
-  drawn = samples.random_flow(seed)
-  nodes = entries.merge(drawn)
+  original = samples.random_flow(seed)
+  nodes = entries.merge(original)
   lines = structure.arrange(nodes)
   var rng = random.new(seed)
   for _ in 0..100 {
     changed = damaged(edit rng, lines)
     if changed != lines and checking.is_right(changed, nodes) {
-      check_text(print(changed, nodes), drawn)
+      check_text(print(changed, nodes), original)
     }
   }
 }

@@ -1,11 +1,11 @@
 // What it means for a text to be the listing of a graph.
 part of listing
 
-// The text has lines that do what `drawn` does, once its loops have been given their detours.
-pub spec fn is_listing_of(drawn: [Node], text: [u8]) -> Bool {
+// The text has lines that do what `original` does, once its loops have been given their detours.
+pub spec fn is_listing_of(original: [Node], text: [u8]) -> Bool {
   any nodes: List<Node> {
     any lines: List<Line> {
-      entries.is_merge_of(drawn, nodes)
+      entries.is_merge_of(original, nodes)
         and control.follows_graph(lines, nodes)
         and is_print_of(lines, nodes, text)
     }

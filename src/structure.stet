@@ -1,4 +1,4 @@
-// Gathers a flow graph into blocks, loops and choices. The result is a flat list of lines, built
+// Gathers a flow graph into blocks, loops and `if`s. The result is a flat list of lines, built
 // from the last node to the first, so no depth of nesting can overflow the stack.
 import ./assumption
 import ./checking
@@ -76,9 +76,9 @@ pub fn arrange(nodes: [Node]) -> List<Line> {
   lines
 }
 
-// `falls_through` is whether control can run off the end of the lines. `is_choice` is whether they
+// `falls_through` is whether control can run off the end of the lines. `is_one_if` is whether they
 // are one `if` with its branches, and nothing more.
-data Code { lines: Deque<Line> = Deque(), falls_through: Bool = true, is_choice: Bool = false }
+data Code { lines: Deque<Line> = Deque(), falls_through: Bool = true, is_one_if: Bool = false }
 
 fn single(line: Line, falls_through: Bool) -> Code {
   Code { lines: Deque.of([line]), falls_through }
@@ -88,14 +88,14 @@ fn single(line: Line, falls_through: Bool) -> Code {
 fn Code.then(take self, take rest: Code) -> Code {
   if rest.lines.is_empty() { return self }
   if @lines.size < rest.lines.size {
-    rest.is_choice = rest.is_choice and @lines.is_empty()
+    rest.is_one_if = rest.is_one_if and @lines.is_empty()
     for line in reverse (take @lines).into_list() { rest.lines.push_front(line) }
     return rest
   }
 
   for line in rest.lines { @lines.push_back(line) }
   @falls_through = rest.falls_through
-  @is_choice = false
+  @is_one_if = false
   self
 }
 
@@ -103,7 +103,7 @@ fn Code.enclosed(take self, opening: Line, falls_through: Bool = true) -> Code {
   @lines.push_front(opening)
   @lines.push_back(:close)
   @falls_through = falls_through
-  @is_choice = opening is :open_if(_)
+  @is_one_if = opening is :open_if(_)
   self
 }
 
@@ -129,7 +129,8 @@ fn Builder.code_of(edit self, nodes: [Node], plan: Outline, node: Size) -> Code 
     [] => single(:statement(node), falls_through: false)
     [first] if node == flow.start => @edge(plan, node, first)
     [next] => single(:statement(node), falls_through: true).then(@edge(plan, node, next))
-    [if_true, if_false] => choice(node, @edge(plan, node, if_true), @edge(plan, node, if_false))
+    [if_true, if_false] =>
+      conditional(node, @edge(plan, node, if_true), @edge(plan, node, if_false))
     else => panic("a test has two outcomes")
   }
 
@@ -196,7 +197,7 @@ fn repeated(take body: Code, label: Label?, is_broken: Bool) -> Code {
   body.enclosed(opening, falls_through: is_broken)
 }
 
-fn choice(node: Size, take if_true: Code, take if_false: Code) -> Code {
+fn conditional(node: Size, take if_true: Code, take if_false: Code) -> Code {
   if reads_better_first(if_false, than: if_true) {
     branches(Condition { node, is_negated: true }, if_false, if_true)
   } else {
@@ -210,7 +211,7 @@ fn reads_better_first(branch: Code, than: Code) -> Bool {
   if branch.lines.is_empty() or than.lines.is_empty() { return not branch.lines.is_empty() }
   match (branch.falls_through, than.falls_through) {
     (false, false) => branch.lines.size < than.lines.size
-    (true, true) => than.is_choice and not branch.is_choice
+    (true, true) => than.is_one_if and not branch.is_one_if
     (false, true) => true
     (true, false) => false
   }
@@ -225,7 +226,7 @@ fn branches(condition: Condition, take first: Code, take second: Code) -> Code {
     return first.enclosed(:open_if(condition)).then(second)
   }
 
-  if second.is_choice and second.lines[0] is :open_if(next_condition) {
+  if second.is_one_if and second.lines[0] is :open_if(next_condition) {
     second.lines.set(0, :open_else_if(next_condition))
     second.lines.pop_back()
   } else {

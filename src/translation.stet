@@ -32,9 +32,9 @@ pub fn translate(take program: Program) -> Translation {
   ]
 
   // The listing does what the grid does, and has each step that does something once.
-  claim any drawn: List<flow.Node> {
-    flow.is_flow_of(tracing.follow(old program), drawn) and any tested: List<flow.Node> {
-      choices.has_tests_for(old program, drawn, tested)
+  claim any original: List<flow.Node> {
+    flow.is_flow_of(tracing.follow(old program), original) and any tested: List<flow.Node> {
+      choices.has_tests_for(old program, original, tested)
         and listing.is_listing_of(tested, result.listing)
     }
   }

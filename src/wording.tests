@@ -29,19 +29,20 @@ test negated {
   "`not ready`" => "not (`not ready`)"
 }
 
-const blanks: List<Text> = [" ", "\u{a0}", "\u{2009}", "\u{3000}", "\u{2800}", "\u{3164}"]
+// These are drawn as empty space, though the last two aren't blanks.
+const gaps: List<Text> = [" ", "\u{a0}", "\u{2009}", "\u{3000}", "\u{2800}", "\u{3164}"]
 const invisibles: List<Text> = ["\u{200b}", "\u{200d}", "\u{2060}", "\u{fe0f}", "\u{feff}"]
 
 // The same words to a reader, with other spaces, some that can't be seen, and some punctuation.
 fn disguised(edit rng: random.Rng, line: Str) -> Text {
   tight = line.replace(" := ", ":=").replace(" = ", "=").replace(": ", ":")
-  var words = if rng.chance(0.2) { pick(edit rng, blanks) } else { "" }
+  var words = if rng.chance(0.2) { pick(edit rng, gaps) } else { "" }
   for symbol in (if rng.chance(0.5) { line } else { tight[..] }).chars {
     if rng.chance(0.05) { words.add(pick(edit rng, invisibles)) }
-    words.add(if symbol == ' ' { pick(edit rng, blanks) } else { "{symbol}" })
+    words.add(if symbol == ' ' { pick(edit rng, gaps) } else { "{symbol}" })
   }
 
-  words + pick(edit rng, blanks + ["", ";", "()", "!", "."])
+  words + pick(edit rng, gaps + ["", ";", "()", "!", "."])
 }
 
 // The lines come from real listings, so a new kind of line is tried too.
