@@ -22,28 +22,23 @@
 11. Each remark whose prose a path lands on gets exactly one warning, and no other remark gets one.
 
 ## Other rules
-- A cell is one Unicode code point, however wide a terminal draws it. A byte-order mark is ignored,
-  and lines may end in CR LF. Any other line ending is refused, even in a legend's comment, except
-  that a legend ignores a CR or a form feed at either end of a line.
-- Trailing blanks, remarks and empty rows, even at the end, count toward the grid's size. So they
-  can change what a skip at the edge does.
+- A byte-order mark is ignored, and lines may end in CR LF. Any other line ending is refused, even
+  in a legend's comment, except that a legend ignores a CR or a form feed at either end of a line.
 - A legend's tabs separate its words, so its refusal for a control character never names one.
-- A grid with no cells is refused.
 - In quoted text, and in the grid that's shown beside the map, a blank is printed as it was drawn.
-- A blank can't be given a meaning. A symbol has at most one plain line, which may be a `start`, and
-  one for each heading. A second `edges` line is refused even if it agrees with the first.
+- A blank can't be given a meaning, or be named for remarks.
+- A `start` is its symbol's one plain line.
+- A second `edges` or `remarks` line is refused even if it agrees with the first.
 - A start symbol's line for a heading applies at the very first step too.
 - A choice's moves only have to differ in name, so `ahead,east` is allowed.
-- A warning names headings only if the legend has some line for its symbol, other than `remarks`.
-  Three read `heading north or east or south`.
-- A second `remarks` line is refused even if it agrees with the first. A blank can't begin a remark.
+- A warning with three headings reads `heading north or east or south`. A `remarks` line doesn't
+  make a warning about its symbol name any.
 - A text's closing quote is read inside quotes, and its opening one isn't. That matters if the same
   symbol is named for remarks.
-- A symbol that the legend lacks is fine in quoted text or where it's never reached. Elsewhere it
-  ends its path, and the other paths are still translated.
+- A symbol that the legend lacks is fine in quoted text. Where a path meets one outside quotes, that
+  path ends, and the others are still translated.
 - Quoted text has no escapes. If it isn't closed, it runs around the grid to its own opening quote.
-  With `edges stop` it runs to the edge, and has the blanks that fill a short row.
-- A text that runs off the edge shares its `stop: off the edge` with any other path to that place.
+  One that runs off an edge that stops has the blanks that fill a short row.
 - A legend's words get backticks if they begin with a backtick, if they have a brace, an unmatched
   parenthesis or the name `entry` or `choice`, or if their first name is `if`, `else`, `while`,
   `loop`, `break`, `continue`, `not`, `stop`, `fail`, `do` or a label such as `loop1`. A name is a
@@ -52,8 +47,5 @@
 - A `{` that's a quote symbol, is undefined or ends an open text is listed bare, though it opens
   nothing.
 - A negated condition is in parentheses, unless it's one name of ASCII letters, digits and `_`.
-- Once one warning can't be written, the rest are still tried.
-- A cell that's only skipped has its own mark on the map, and isn't unused.
-- An unused blank stays blank on the map, and isn't counted.
 - The grid is shown beside its map only if it has 36 columns or fewer.
 - Lines that are nested more than 40 deep are indented no further.

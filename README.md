@@ -1,16 +1,26 @@
 # untangle
 
-Translates a program that's drawn on a grid, in a language of your own invention, into an ordinary
-listing of blocks, loops and choices. A map of the unused cells follows the listing.
+untangle is for people who invent two-dimensional programming languages, in which a pointer travels
+across a grid of symbols. You give it a program's *grid*, and a *legend* that says what each symbol
+means. It follows every path that the pointer can take, and prints the program as an ordinary
+*listing* of blocks, loops and `if`s. Then it prints a *map* of the cells that no path uses. It
+never runs your program, so it finishes even if that would loop forever.
 
-Build it with `stet release -o out/untangle`. Then:
+## A first translation
 
-    out/untangle examples/countdown.grid
-    out/untangle examples/robot.grid --legend examples/robot.legend
-    echo '"Hi",,@' | out/untangle
-    out/untangle --show-legend
+Build the command, in this folder:
 
-The first of those prints:
+    stet release -o out/untangle
+
+The file examples/countdown.grid reads a number and counts down from it. It uses the built-in
+legend, which is like Befunge's:
+
+    v     @,,,"Go!"<  lift off
+    >&>:#v_        ^
+      ^  >:.1-#9v
+      ^         <
+
+`out/untangle examples/countdown.grid` prints:
 
      2:2 →  read number
             loop {
@@ -34,38 +44,36 @@ The first of those prints:
     3   .  ......~.                  ^  >:.1-#9v
     4   ...........                  ^         <
 
-The exit code is 0 if all is well, 1 if a path reaches a symbol that the legend lacks (the listing
-is still printed), 2 if the input or an option is wrong, and 3 if output was lost. That includes any
-warning that can't be written, though the listing and the map are still printed.
+The margin gives the row and column of each line's cell, and the direction that the pointer arrives
+in. The map shows that no path reaches the words "lift off".
 
-Each reached cell whose symbol the legend lacks gets one warning on standard error, in order of row
-and then column. A symbol outside ASCII is followed by its code point:
+You can also name a legend of your own, pipe a grid in, or print the built-in legend:
 
-    untangle: 1:3: the legend doesn't define é (U+00E9)
+    out/untangle examples/robot.grid --legend examples/robot.legend
+    echo '"Hi",,@' | out/untangle
+    out/untangle --show-legend
 
-If the symbol has lines only for other headings, the warning ends with each direction in which the
-cell is reached and undefined:
+## The grid
 
-    untangle: 2:3: the legend doesn't define - heading north or south
+A grid is UTF-8 text, with one symbol to a cell. Unless the legend says otherwise, the pointer
+starts at the top left, heading east, and opposite edges are joined.
 
-If a control character gets a grid or a legend refused, the message ends with its code point:
-
-    untangle: my.grid: 1:8: a tab or a control character can't be in a grid (U+200F)
-
-## The language
-
-A grid is UTF-8 text, with one character to a cell and no tabs. Short rows are filled with blanks,
-which do nothing. Unless the legend says otherwise, the pointer starts at the top left, heading
-east, and opposite edges are joined.
+Short rows are filled with blanks, which do nothing. A blank is any of Unicode's space separators
+(category Zs), such as the no-break space in pasted text.
 
 A grid can't have a control character. That covers tabs, Unicode's line and paragraph separators,
 and the invisible marks that set the direction of text. Private-use characters are ordinary symbols.
 
-A blank is any of Unicode's space separators (category Zs), such as the no-break space in pasted
-text. It takes one cell in a grid, and in a legend it counts as an ordinary space.
+A grid isn't always what it looks like in an editor:
+- **A cell is one code point,** however wide it's drawn. So a wide character or a combining accent
+  shifts the rest of its row, and symbols that seem to line up may be in different columns.
+- **Trailing blanks, remarks and empty rows count toward the grid's size,** even at the end of the
+  file. So they can change which cell a skip jumps over at a joined edge.
 
-A legend has a line for each symbol, such as `> go east`, and `//` begins a comment line.
-`--show-legend` prints the built-in one, which is like Befunge's. Yours replaces it whole.
+## The legend
+
+A legend has a line for each symbol, such as `> go east`. Yours replaces the built-in one whole. Any
+blank in it counts as an ordinary space.
 
 | After the symbol | Meaning |
 |-|-|
@@ -80,7 +88,10 @@ A legend has a line for each symbol, such as `> go east`, and `//` begins a comm
 | `start DIRECTION` | The pointer begins here, as if it had arrived heading `north`, `east`, `south` or `west`. Crossing it does nothing. |
 | `heading DIRECTION MEANING` | Any meaning above but `start`, for when the pointer arrives heading that way. |
 
-WORDS and CONDITION are only copied into the listing. Nothing is ever run or evaluated.
+WORDS and CONDITION are only copied into the listing, and are never evaluated.
+
+A line that begins with `//` is a comment. **A comment is always a whole line,** so
+`a do wave // twice` keeps `// twice` in its words.
 
 A symbol may have one plain line, and one `heading` line for each direction, which overrides the
 plain one whichever is written first. Where none applies, the symbol is undefined for that step
@@ -102,6 +113,12 @@ examples/coin.legend has a start, a choice, a heading and edges that stop:
     *  do cheer
     *  heading south do groan
 
+examples/coin.grid is drawn with it:
+
+       /*
+     $ ?
+       *
+
 `out/untangle examples/coin.grid --legend examples/coin.legend` prints:
 
     2:4 →  choice := toss a coin
@@ -118,39 +135,33 @@ examples/coin.legend has a start, a choice, a heading and edges that stop:
     2  ...     $ ?
     3    .       *
 
-A legend may have one line, anywhere, that names the symbol that begins a remark. On each row, a
-remark runs from the first such symbol, itself included, to the end of the row. It's left blank on
-the map, and isn't counted among the unused symbols. With this legend:
+## Remarks
+
+A remark is a note that you write in a grid, which the map leaves blank and doesn't count as
+unused. To have remarks, name the symbol that begins them, in one line anywhere in the legend:
 
     remarks ;
     a  do wave
     @  stop
 
-the grid `a@ aa ; waves` has this map:
+With that legend, the grid `a@ aa ; waves` has this map:
 
     Map: 2 unused symbols  (X unused, . used, ~ only skipped)
       1234567890123
     1 .. XX           a@ aa ; waves
 
-The symbol is any one character that a legend can define. The line isn't a meaning, so the symbol
-may have lines of its own too.
+You can name any one character that a legend can define, and it may have a meaning of its own too.
 
-Where any path reads the symbol inside quotes, it's only text, even if another path crosses it
-outside quotes. The row's remark then begins at its first other such symbol, if it has one. **In a
-text that's never reached, the symbol still begins a remark**, which hides any dead code after it.
+A remark begins at its row's first remark symbol that no path reads inside quotes, and runs to the
+end of the row. So the `;` in `"a;b"` is only text if any path reads that text, even if another path
+crosses it outside quotes. **If the text is never reached, its `;` begins a remark,** which hides
+any dead code after it.
 
-**A remark is still part of the grid**, so the line never changes the listing, the warnings about
-undefined symbols, or the exit code of a run whose output is all written. The pointer can run into a
-remark, or begin on a start symbol that's in one. The cells that it lands on or jumps over are then
-marked `.` or `~`, as they are anywhere else.
-
-If a path lands on a symbol in a remark, inside quotes or not, or begins on one, you get a warning:
-
-    untangle: 2:6: a path runs into a remark
-
-Blanks, cells that are only jumped over, and the symbol that begins the remark don't count. A remark
-gets one warning at most, for its leftmost such cell. These come in order of row, after all the
-warnings about undefined symbols.
+**A remark is still part of the grid.** The pointer can run into one, or begin on a start symbol
+that's in one, and it then obeys what it finds. Those cells are listed and marked as they are
+anywhere else, so a `remarks` line never changes the listing, the warnings about undefined symbols,
+or the exit code of a run whose output is all written. But you get a warning if a path lands on a
+remark's prose.
 
 ## Reading the listing
 
@@ -171,11 +182,71 @@ Steps that only move the pointer have no line, and a quoted text is one line.
 - Words from your legend that could be taken for the listing's own are put in backticks, so
   `do break` is listed as `` `break` ``.
 
+## Warnings, refusals and exit codes
+
+Warnings go to standard error, and the listing and the map are still printed. There are two kinds,
+which come in this order.
+
+First, each reached cell whose symbol the legend lacks gets one warning, in order of row and then
+column. A symbol outside ASCII is followed by its code point. If the symbol has lines only for other
+headings, the warning ends with each direction in which the cell is reached and undefined.
+
+    untangle: 1:3: the legend doesn't define é (U+00E9)
+    untangle: 2:3: the legend doesn't define - heading north or south
+
+Second, each remark whose prose a path lands on or begins on gets one warning, in order of row. It
+names the leftmost such cell, whether or not the path is inside quotes there. A remark's prose is
+all of it but its blanks and the symbol that begins it. Jumping over a cell isn't landing on it.
+
+    untangle: 2:6: a path runs into a remark
+
+A grid or a legend that can't be read is refused, with a message and no listing. If a control
+character is the cause, the message ends with its code point.
+
+    untangle: my.grid: 1:8: a tab or a control character can't be in a grid (U+200F)
+
+| Exit code | Meaning |
+|-|-|
+| 0 | The grid was translated, and no path reaches an undefined symbol. |
+| 1 | The grid was translated, but a path reaches a symbol that the legend lacks. |
+| 2 | The input or an option is wrong. |
+| 3 | Output was lost. If that was only a warning, the listing and the map are still printed. |
+
+## Size and speed
+
+The only limits on size are memory, which no proof covers, and the graph library's billion nodes or
+edges. A million cells in a line take about a second. But time grows with the number of steps times
+how deeply loops nest. A row of 10,000 `_` between a `>` and an `@` takes 5 seconds, and one twice
+as long takes four times that. A random 1,000 by 1,000 tangle of tests and mirrors takes one or two
+minutes and 2 GB.
+
+## Where things are
+
+Start with `translate`, in src/translation.stet. It calls the stages after reading, and its claims
+say what they add up to.
+
+| Stage | Where it is in src/ |
+|-|-|
+| Reading the input and printing the output | main.stet, grid.stet and legend.stet |
+| Finding every step that the pointer can reach | tracing.stet, by the rules in pointer.stet and moves.stet |
+| Making a *flow graph*, which says which step can follow which | flow.stet and quoting.stet |
+| Adding the tests of `choice` and `entry` | choices.stet and entries.stet, which share chains.stet |
+| Arranging the graph as blocks, loops and `if`s | loops.stet, outline.stet and structure.stet |
+| Checking that arrangement | checking.stet and braces.stet |
+| Writing the listing | listing.stet and wording.stet |
+| Drawing the map | usage.stet and remarks.stet |
+| Writing the warnings | warnings.stet and prose.stet |
+
+The files whose names end in `_claims` or `_proofs` hold no code that runs, and nor do control.stet
+and gliding.stet. Most modules have a `.tests` file beside them, and the files main*.tests run the
+whole command. model.tests and reader.tests are a second, plain version of the language and a reader
+of listings, which share no code with the program. The scripts in test/ try the built command.
+
+`stet prove` checks the proofs, and `stet test --scripts` runs the tests.
+
 ## What's proved, and what's tested
 
-The claims on `translate`, in src/translation.stet, are the place to start.
-
-Proved, for every grid and legend, once they've been read:
+These are proved for every grid and legend, once they've been read:
 - The pointer begins on the first start symbol in reading order, or else at the top left, heading
   east.
 - Arrows, turns, mirrors, skips and edges send the pointer where geometry says, and a test makes its
@@ -185,10 +256,10 @@ Proved, for every grid and legend, once they've been read:
 - A symbol inside quotes never turns, tests or stops the pointer.
 - Tracing finds exactly the steps that can be reached, with both outcomes of every test and every
   move of every choice, and finds each once.
-- The listing is made from a *flow graph*, which says which step can follow which. That graph does
-  what the grid does: the same actions, tests, choices and quoted texts in the same order, whichever
-  way each test or choice comes out. It has each step that does something once, and no step that
-  can't be reached. The added variables `choice` and `entry` change none of that.
+- The flow graph that the listing is made from does what the grid does: the same actions, tests,
+  choices and quoted texts in the same order, whichever way each test or choice comes out. It has
+  each step that does something once, and no step that can't be reached. The added variables
+  `choice` and `entry` change none of that.
 - The map has `.` on each cell that the pointer can land on, `~` on each that it can only jump over,
   and `X` on every other symbol that isn't in a remark. The rest is blank. Its count is the number
   of `X`s.
@@ -202,7 +273,7 @@ Proved, for every grid and legend, once they've been read:
   in order of row. There are no others. Each is sent to standard error, even if the listing or an
   earlier warning can't be written.
 
-Proved about the command as a whole:
+These are proved about the command as a whole:
 - A translation exits with 0 or 1 only if it wrote the listing, the map and every warning. The code
   is then 1 just if a path reaches an undefined symbol. If it only lost a warning, the code is 3. A
   refused input or another failed write exits with 2 or 3.
@@ -211,34 +282,29 @@ Proved about the command as a whole:
 - Parsing and translation never run forever, even if the drawn program would. Parsing never crashes,
   and translation can only crash if one of the checks below fails.
 
-Checked on every run, which crashes if a check fails:
-- That the listing's blocks, loops, choices and jumps follow the flow graph, and have each of its
-  steps once. The code that arranges them isn't proved, but the check is proved to accept no wrong
+These are checked on every run, which crashes if a check fails:
+- The listing's blocks, loops, `if`s and jumps follow the flow graph, and have each of its steps
+  once. The code that arranges them isn't proved, but the check is proved to accept no wrong
   arrangement. src/control.stet says what each kind of line means.
-- Three things that this code assumes: the start reaches every step, each loop has been given one
-  entry, and the dominators form a tree. Stet's graph library also checks its own work in ten
-  functions, which `translate` lists.
+- The start reaches every step, each loop has been given one entry, and the dominators form a tree.
+  The code that arranges the lines assumes all three. Stet's graph library also checks its own work
+  in ten functions, which `translate` lists.
 
-Only tested:
-- That none of those checks ever fails, and so that every valid grid and legend get a listing. The
-  tests translate thousands of random grids and legends, and every flow graph of up to five steps.
-- Reading the files and the legend, including which legends are refused, and looking up a cell's
-  symbol and its meaning. The proofs trust this for which of a symbol's lines applies, which symbols
-  are starts, which one is for remarks, whether the edges stop, and which move each name stands for.
-- Turning each checked line into text: its words, keywords, `not`, label, coordinates and arrow. The
-  tests run the printed text along every path, beside a separate model of the language.
-- Which of a legend's words get backticks. It's only proved that they never come out as `stop`,
+These are only tested:
+- None of those checks ever fails, so every valid grid and legend get a listing. The tests translate
+  thousands of random grids and legends, and every flow graph of up to five steps.
+- The files and the legend are read rightly, the right legends are refused, and a cell's symbol and
+  its meaning are looked up rightly. The proofs trust this for which of a symbol's lines applies,
+  which symbols are starts, which one is for remarks, whether the edges stop, and which move each
+  name stands for.
+- Each checked line is printed with the right words, keywords, `not`, label, coordinates and arrow.
+  The tests run the printed text along every path, beside a separate model of the language.
+- The right words of a legend get backticks. It's only proved that they never come out as `stop`,
   `stop: off the edge`, `do nothing` or a jump, begin with `not `, `fail: ` or `}`, or end with `{`.
-- That the tests of `choice` are in the legend's order, with none for the last move.
-- That a `remarks` line leaves the listing and the warnings about undefined symbols the same to the
+- The tests of `choice` are in the legend's order, with none for the last move.
+- A `remarks` line leaves the listing and the warnings about undefined symbols the same to the
   letter.
-- Which characters are blanks, and which are control characters. Tests try every character.
-- The map's ruler, and the grid that's shown beside it.
-- The text of each warning and refusal, including the cell, the symbol and the code point that it
-  names, and which failures other than a lost warning exit with 2 and which with 3.
-
-The only limits on size are memory, which no proof covers, and the graph library's billion nodes or
-edges. A million cells in a line take about a second. But time grows with the number of steps times
-how deeply loops nest. A row of 10,000 `_` between a `>` and an `@` takes 5 seconds, and one twice
-as long takes four times that. A random 1,000 by 1,000 tangle of tests and mirrors takes one or two
-minutes and 2 GB.
+- The right characters count as blanks and as control characters. Tests try every character.
+- The map's ruler is right, and so is the grid that's shown beside it.
+- Each warning and refusal has the right text, including the cell, the symbol and the code point
+  that it names. Each failure other than a lost warning exits with the right one of 2 and 3.
