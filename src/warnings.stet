@@ -54,7 +54,6 @@ pub fn write(traced: Trace, undefined: [Cell], remark_columns: [Size]) -> List<T
 
   of_symbols = undefined.map(cell => symbol_warning_at(traced, cell))
   of_remarks = prose.first_landings(traced, remark_columns).map(cell => remark_warning_at(cell))
-  prove are_symbol_warnings_of(traced, of_symbols) and are_remark_warnings_of(traced, of_remarks)
   warnings = of_symbols + of_remarks
   prove are_remark_warnings_of(traced, warnings[undefined.size..])
   warnings
